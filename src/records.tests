@@ -1,0 +1,49 @@
+import ./xml
+
+fn document(text: Str) -> Document { read_document(xml.parse(text)) }
+
+fn recipe(body: Str) -> Recipe {
+  document("<RECIPES><RECIPE>{body}</RECIPE></RECIPES>").recipes[0]
+}
+
+fn strays(body: Str) -> List<Text> {
+  recipe(body).strays.map(stray => "{stray.parent}/{stray.tag}")
+}
+
+test "records are found in order, and numbered by kind" {
+  found = recipe(
+    "<HOPS><HOP><NAME> Saaz </NAME></HOP><hop/></HOPS><STYLE/>"
+      + "<MASH><MASH_STEPS><MASH_STEP><NAME>Rest</NAME></MASH_STEP></MASH_STEPS></MASH>"
+  )
+  expect found.parts.map(part => part.label())
+    == [`hop 1 "Saaz"`, "hop 2", "mash", `mash step 1 "Rest"`]
+  expect found.strays.is_empty()
+}
+
+test "a blank field is missing" {
+  field = each("<OG/>", "<OG> \n</OG>", "<OG>&#160;</OG>", "<OG><!-- 1 --></OG>", "<OG><A/></OG>")
+  expect recipe(field).header.fields.is_empty()
+}
+
+test "a field that's given twice has to agree with itself" {
+  expect recipe("<OG>1</OG><OG/><OG>1</OG>").header.text("OG") == "1"
+  expect recipe("<OG>1</OG><OG>2</OG><OG>2</OG>").header.fields["OG"] == :conflicting
+  expect recipe("<MASH><PH>5</PH></MASH>".repeat(2)).header.fields["MASH"] == :conflicting
+}
+
+test "a record that's out of place isn't skipped" {
+  expect strays("<HOP/>") == ["RECIPE/HOP"]
+  expect strays("<MASH><MASH_STEP/></MASH>") == ["MASH/MASH_STEP"]
+  expect strays("<MASH_STEPS><MASH_STEP/></MASH_STEPS>") == ["MASH_STEPS/MASH_STEP"]
+  expect strays("<HOPS><HOP><HOP/></HOP></HOPS>") == ["HOP/HOP"]
+  expect strays("<HOPS><HOPP><NAME>Saaz</NAME></HOPP></HOPS>") == ["HOPS/HOPP"]
+  expect strays("<WATERS><WATER><NAME>Burton</NAME></WATER></WATERS>").is_empty()
+  expect document("<RECIPES><HOPS><HOP/></HOPS></RECIPES>").strays.size == 1
+}
+
+test "the root is a list of recipes, or one" {
+  expect document("<RECIPES><RECIPE/><RECIPE/></RECIPES>").recipes.map(r => r.header.label())
+    == ["recipe 1", "recipe 2"]
+  expect document("<RECIPE/>").recipes.size == 1
+  expect document("<HOPS><HOP/></HOPS>").recipes.is_empty()
+}
