@@ -1,0 +1,90 @@
+import ./samples { changed, listed, mash_with }
+
+fn messages(body: Str, header: Str = samples.header) -> List<Text> {
+  match judge(samples.recipe(body, header), []) {
+    :accepted(_) => []
+    :rejected(problems) => problems.map(problem => problem.message())
+  }
+}
+
+fn hop_messages(tag: Str, value: Str?) -> List<Text> {
+  messages(listed("HOP", changed(samples.hop, tag, value)))
+}
+
+test "a complete recipe is accepted" {
+  ingredients = listed("HOP", samples.hop) + listed("FERMENTABLE", samples.grain)
+  expect messages(ingredients + listed("YEAST", samples.yeast) + mash_with(samples.step)).is_empty()
+}
+
+test "an infusion has to say how much water it adds" {
+  step = changed(samples.step, "TYPE", each("Infusion", " INFUSION "))
+  expect messages(mash_with(changed(step, "INFUSE_AMOUNT", each(none, "", " "))))
+    == [`mash step 1 "Rest": INFUSE_AMOUNT is missing (required when TYPE is Infusion)`]
+}
+
+test "other steps needn't add water" {
+  step = changed(samples.step, "TYPE", each("Temperature", "Decoction"))
+  expect messages(mash_with(changed(step, "INFUSE_AMOUNT", none))).is_empty()
+}
+
+test "every step needs its type, temperature and time" {
+  tag = each("VERSION", "TYPE", "STEP_TEMP", "STEP_TIME")
+  step = changed(samples.step, "TYPE", each("Infusion", "Temperature", "Decoction"))
+  expect messages(mash_with(changed(step, tag, none)))
+    == ["mash step 1 \"Rest\": {tag} is missing (required of every mash step)"]
+}
+
+test "a hop needs its fields whatever its use" {
+  tag = each("VERSION", "ALPHA", "AMOUNT", "USE", "TIME")
+  hop = changed(samples.hop, "USE", each("Boil", "Dry Hop", "Mash", "First Wort", "Aroma"))
+  expect messages(listed("HOP", changed(hop, tag, none)))
+    == ["hop 1 \"Saaz\": {tag} is missing (required of every hop)"]
+}
+
+test "every missing field of every record is named" {
+  expect hop_messages("NAME", none) == ["hop 1: NAME is missing (required of every hop)"]
+  expect messages(listed("HOP", "") + mash_with("")).size == 6 + 5
+  expect messages(listed("FERMENTABLE", "") + listed("YEAST", ""), "").size == 6 + 6 + 5
+}
+
+test "a mashed recipe needs its mash and its efficiency" {
+  recipe_type = each("All Grain", "Partial Mash")
+  expect messages("<MASH/>", changed(samples.header, "TYPE", recipe_type))
+    == ["EFFICIENCY", "MASH"].map(tag => {
+      "recipe 1 \"Ale\": {tag} is missing (required when TYPE is {recipe_type})"
+    })
+}
+
+test "an unknown type can't be used to get past a requirement" {
+  step = changed(changed(samples.step, "TYPE", "Infuse"), "INFUSE_AMOUNT", none)
+  expect messages(mash_with(step)) == [
+    `mash step 1 "Rest": TYPE is "Infuse", but has to be one of Infusion, Temperature, Decoction`,
+  ]
+}
+
+test "a value that can't be read is rejected, even in an optional field" {
+  expect hop_messages("BETA", "n/a")
+    == [`hop 1 "Saaz": BETA is "n/a", but has to be a plain number, such as 1.5`]
+  expect hop_messages("TIME", "<MIN>5</MIN>")
+    == [`hop 1 "Saaz": TIME holds elements in place of a value`]
+  expect messages(listed("HOP", "{samples.hop},TIME=5"))
+    == [`hop 1 "Saaz": TIME is given more than once`]
+  expect messages("<HOPS>Saaz</HOPS>")
+    == [`recipe 1 "Ale": HOPS is "Saaz", but has to be made of elements`]
+  expect hop_messages("DISPLAY_TIME", "n/a").is_empty()
+}
+
+test "a value has to be possible" {
+  expect hop_messages("AMOUNT", "-0.001")
+    == [`hop 1 "Saaz": AMOUNT is "-0.001", but has to be at least 0`]
+  expect hop_messages("ALPHA", "100.001")
+    == [`hop 1 "Saaz": ALPHA is "100.001", but has to be at most 100`]
+  expect hop_messages("ALPHA", each("0", "-0", "100")).is_empty()
+  expect messages(mash_with(changed(samples.step, "STEP_TEMP", "-273.15"))).is_empty()
+  expect messages(mash_with(changed(samples.step, "STEP_TEMP", "-273.16"))).size == 1
+}
+
+test "a hop outside HOPS is rejected" {
+  expect messages("<HOP>{samples.fields(samples.hop)}</HOP>")
+    == ["<HOP> doesn't belong inside <RECIPE>"]
+}

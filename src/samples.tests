@@ -1,0 +1,41 @@
+// Small recipes for the tests to vary.
+import ./records { Recipe }
+import ./xml
+
+// Turns "A=1,B=2" into "<A>1</A><B>2</B>".
+pub fn fields(list: Str) -> Text {
+  list.split(',')
+    .filter(field => not field.is_empty())
+    .map(field => {
+      (tag, value) = field.cut('=')
+      "<{tag}>{value else ""}</{tag}>"
+    })
+    .join("")
+}
+
+// Returns such a list with one field changed, added or, if there's no value, removed.
+pub fn changed(list: Str, tag: Str, value: Str?) -> Text {
+  others = list.split(',').filter(field => field.cut('=').0 != tag).join(",")
+  if value is some(text) { "{others},{tag}={text}" } else { others }
+}
+
+pub const header = "NAME=Ale,VERSION=1,TYPE=Extract,BATCH_SIZE=20,BOIL_SIZE=25,BOIL_TIME=60"
+pub const hop = "NAME=Saaz,VERSION=1,ALPHA=3.5,AMOUNT=0.05,USE=Boil,TIME=60"
+pub const step = "NAME=Rest,VERSION=1,TYPE=Infusion,STEP_TEMP=67,STEP_TIME=60,INFUSE_AMOUNT=12"
+pub const grain = "NAME=Pils,VERSION=1,TYPE=Grain,AMOUNT=4,YIELD=80,COLOR=2"
+pub const yeast = "NAME=Chico,VERSION=1,TYPE=Ale,FORM=Dry,AMOUNT=0.0115"
+
+// Returns a list that has one record, such as <HOPS><HOP>…</HOP></HOPS>.
+pub fn listed(tag: Str, list: Str) -> Text { "<{tag}S><{tag}>{fields(list)}</{tag}></{tag}S>" }
+
+pub fn mash_with(step_fields: Str) -> Text {
+  "<MASH>{fields("NAME=Single,VERSION=1,GRAIN_TEMP=20")}{listed("MASH_STEP", step_fields)}</MASH>"
+}
+
+pub fn recipe_xml(body: Str, header_fields: Str = header) -> Text {
+  "<RECIPE>{fields(header_fields)}{body}</RECIPE>"
+}
+
+pub fn recipe(body: Str, header_fields: Str = header) -> Recipe {
+  records.read_document(xml.parse(recipe_xml(body, header_fields))).recipes[0]
+}
