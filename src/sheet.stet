@@ -1,0 +1,171 @@
+// Lays out an accepted recipe for the brewer to read.
+import printf
+import unicode { Align }
+import unicode/wrapping
+import ./checker { Accepted }
+import ./number { Number }
+import ./records { Kind, Recipe, Record }
+import ./schema
+import ./units { System }
+
+const notes_width = 76.0
+
+// A field and its heading.
+type Column = (Str, Str)
+
+const summary: [Column] = [
+  ("TYPE", "Type"),
+  ("BREWER", "Brewer"),
+  ("BATCH_SIZE", "Batch size"),
+  ("BOIL_SIZE", "Boil size"),
+  ("BOIL_TIME", "Boil time"),
+  ("EFFICIENCY", "Efficiency"),
+  ("OG", "Original gravity"),
+  ("FG", "Final gravity"),
+]
+
+const mash_summary: [Column] = [
+  ("NAME", "Profile"),
+  ("GRAIN_TEMP", "Grain temperature"),
+  ("SPARGE_TEMP", "Sparge temperature"),
+]
+
+const fermentable_columns: [Column] = [
+  ("NAME", "Name"),
+  ("AMOUNT", "Amount"),
+  ("TYPE", "Type"),
+  ("YIELD", "Yield"),
+  ("COLOR", "Color"),
+  ("ADD_AFTER_BOIL", "After boil"),
+]
+
+const hop_columns: [Column] = [
+  ("NAME", "Name"),
+  ("AMOUNT", "Amount"),
+  ("USE", "Use"),
+  ("TIME", "Time"),
+  ("ALPHA", "Alpha"),
+  ("BETA", "Beta"),
+  ("TYPE", "Type"),
+  ("FORM", "Form"),
+  ("ORIGIN", "Origin"),
+]
+
+const yeast_columns: [Column] = [
+  ("NAME", "Name"),
+  ("AMOUNT", "Amount"),
+  ("TYPE", "Type"),
+  ("FORM", "Form"),
+  ("LABORATORY", "Lab"),
+  ("PRODUCT_ID", "Product"),
+  ("ATTENUATION", "Attenuation"),
+  ("MIN_TEMPERATURE", "Min"),
+  ("MAX_TEMPERATURE", "Max"),
+]
+
+const step_columns: [Column] = [
+  ("NAME", "Name"),
+  ("TYPE", "Type"),
+  ("STEP_TEMP", "Temperature"),
+  ("STEP_TIME", "Time"),
+  ("INFUSE_AMOUNT", "Add water"),
+  ("RAMP_TIME", "Ramp"),
+  ("END_TEMP", "End"),
+]
+
+// The parts of a recipe that this program leaves out. The sheet names those that the file has.
+const left_out: [Column] = [
+  ("EQUIPMENT", "equipment"),
+  ("WATERS", "water profiles"),
+  ("MISCS", "miscellaneous ingredients"),
+  ("PRIMARY_AGE", "fermentation schedule"),
+  ("CARBONATION", "carbonation"),
+]
+
+pub fn render(accepted: Accepted, system: System) -> Text {
+  recipe = accepted.recipe
+  name = shown(recipe.header, "NAME", system) else panic("an accepted recipe has a name")
+  title = printf.replace_control_chars(name)
+  style = facts(recipe.parts_of(:style), [("NAME", "Style")], system)
+  overview = style + facts([recipe.header], summary, system)
+  [
+    "{title}\n{"=".repeat(unicode.display_width(title))}\n{unicode.format_table(overview, [])}",
+    section("Fermentables", listing(recipe.parts_of(:fermentable), fermentable_columns, system)),
+    section("Hops", listing(recipe.parts_of(:hop), hop_columns, system)),
+    section("Yeast", listing(recipe.parts_of(:yeast), yeast_columns, system)),
+    section("Mash", unicode.format_table(facts(recipe.parts_of(:mash), mash_summary, system), [])),
+    section("Mash steps", listing(recipe.parts_of(:mash_step), step_columns, system)),
+    section("Notes", notes(recipe.header)),
+    omissions(recipe.header),
+  ]
+    .filter(part => not part.is_empty())
+    .join("\n")
+}
+
+// Returns a field as the brewer reads it, or none if the record doesn't have it.
+fn shown(record: Record, tag: Str, system: System) -> Text? {
+  text = try record.text(tag)
+  match schema.format_in(record, tag) {
+    some(:quantity(measure)) => {
+      measure.show(Number.read(text) else panic("an accepted recipe's numbers can be read"), system)
+    }
+    some(:choice(choices)) => {
+      choices.first_where(choice => choice.equals_no_case_ascii(text))
+        else panic("an accepted recipe's choices are known")
+    }
+    some(:text) => unicode.words(text).join(" ")
+    some(:records) | none => panic("{tag} isn't a value in the schema")
+  }
+}
+
+// Returns a heading and a value for each of these fields that's given.
+fn facts(records: [Record], columns: [Column], system: System) -> List<List<Text>> {
+  var rows = List<List<Text>>()
+  for record in records {
+    for (tag, heading) in columns {
+      if shown(record, tag, system) is some(value) { rows.push([heading, value]) }
+    }
+  }
+
+  rows
+}
+
+// A table of records of one kind. A column that none of them fills is left out.
+fn listing(records: [Record], all_columns: [Column], system: System) -> Text {
+  first = records.first() else return ""
+  columns = all_columns.filter(((tag, _)) => records.any(record => record.fields.has(tag)))
+  var rows: List<List<Text>> = [columns.map(((_, heading)) => Text(heading))]
+  for record in records {
+    rows.push(columns.map(((tag, _)) => shown(record, tag, system) else "-"))
+  }
+
+  unicode.format_table(rows, columns.map(((tag, _)) => alignment(first.kind, tag)))
+}
+
+fn alignment(kind: Kind, tag: Str) -> Align {
+  if schema.format_of(kind, tag) is some(:quantity(_)) { :right } else { :left }
+}
+
+fn notes(header: Record) -> Text {
+  text = header.text("NOTES") else return ""
+  lines = text.lines().map(line => printf.replace_control_chars(unicode.words(line).join(" ")))
+  wrapping
+    .at_spaces(lines.join("\n"), notes_width, word => F64(unicode.display_width(word)))
+    .join("\n")
+}
+
+fn omissions(header: Record) -> Text {
+  names = left_out.filter(((tag, _)) => header.fields.has(tag)).map(((_, name)) => name)
+  if names.is_empty() {
+    ""
+  } else {
+    "In the file, but not checked or shown: {names.join(", ")}.\n"
+  }
+}
+
+// Returns nothing if there's no body.
+fn section(heading: Str, body: Str) -> Text {
+  if body.is_empty() { return "" }
+  lines = body.lines().map(line => if line.is_empty() { "\n" } else { "  {line}\n" })
+  "{heading}\n{lines.join("")}"
+}
