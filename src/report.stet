@@ -1,0 +1,49 @@
+// Works out all that the command has to say about a file.
+import ./checker { Problem }
+import ./encoding
+import ./records
+import ./requirements { Requirement }
+import ./sheet
+import ./units { System }
+import ./xml
+
+pub data Complaint { line: Int, message: Text }
+
+// There's a sheet for each recipe that's accepted. Any complaint means that the check has failed.
+pub data Report { sheets: List<Text> = [], complaints: List<Complaint> = [] }
+
+pub fn on_file(contents: [u8], further: [Requirement], system: System) -> Report {
+  text = encoding.decode(contents)
+    else return refusal(1, "this isn't text in UTF-8, UTF-16 or a declared ISO-8859-1")
+  root = xml.parse(text) catch e { return refusal(e.line, "this isn't valid XML: {e.message}") }
+  document = records.read_document(root)
+  if document.recipes.is_empty() {
+    return refusal(root.line, "<{root.name}> holds no BeerXML recipe")
+  }
+
+  var report = Report {}
+  report.add_problems(document.strays.map(checker.stray_problem))
+  for recipe in document.recipes {
+    match checker.judge(recipe, further) {
+      :accepted(accepted) => report.sheets.push(sheet.render(accepted, system))
+      :rejected(problems) => {
+        report.add_problems(problems)
+        message =
+          "{recipe.header.label()} is rejected: {problems.size.with_noun("problem", "problems")}"
+        report.complaints.push(Complaint { line: recipe.header.line, message })
+      }
+    }
+  }
+
+  report
+}
+
+fn Report.add_problems(edit self, problems: [Problem]) {
+  for problem in problems {
+    @complaints.push(Complaint { line: problem.line, message: problem.message() })
+  }
+}
+
+fn refusal(line: Int, message: Str) -> Report {
+  Report { complaints: [Complaint { line, message }] }
+}
