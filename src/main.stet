@@ -3,7 +3,9 @@ import cli
 import io
 import system
 import ./report
+import ./requirements { Requirement }
 import ./units { System }
+import ./user_table
 
 const exit_rejected: u8 = 1
 const exit_cannot_check: u8 = 2
@@ -13,9 +15,12 @@ const exit_output_lost: u8 = 3
 data Options {
   file: cli.FileOrDash,
   units: System = :metric,  // the units to print in
+  further: List<cli.File>,  // a CSV table of further required fields: record,type,field
 }
 
-Options is cli.Cli { file as "FILE", units as "-u --units" }
+Options is cli.Cli {
+  file as "FILE", units as "-u --units", further as "-r --require TABLE"
+}
 
 // Messages quote the file, so their control characters are escaped.
 fn complain(file_name: Str, line: Int, message: Str) {
@@ -24,11 +29,20 @@ fn complain(file_name: Str, line: Int, message: Str) {
 
 fn main() -> u8 {
   options = cli.read<Options>("beercheck") catch e { return cli.report(e) }
+  var further = List<Requirement>()
+  for file in options.further {
+    rows = io.read(file.path()) catch e { return io.report(exit_cannot_check, "beercheck: {e}") }
+    further.append(user_table.parse(rows) catch mistake {
+      complain(file.text(), mistake.line, mistake.message)
+      return exit_cannot_check
+    })
+  }
+
   contents = io.reader_or_stdin(options.file.path()).read_all() catch e {
     return io.report(exit_cannot_check, "beercheck: {e}")
   }
 
-  found = report.on_file(contents, [], options.units)
+  found = report.on_file(contents, further, options.units)
   for complaint in found.complaints {
     complain(options.file.text(), complaint.line, complaint.message)
   }

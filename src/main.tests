@@ -36,6 +36,31 @@ test "an incomplete recipe is rejected, and nothing of it is printed" with scena
   })
 }
 
+test "the user's tables add required fields" with scenarios {
+  with_tool(() => {
+    scenarios.write_file("met.csv", "record,type,field\nMASH_STEP,Temperature,RAMP_TIME\n")
+    scenarios.write_file("unmet.csv", "record,type,field\nHOP,Dry Hop,FORM\n")
+    expect run_command("--require met.csv ale.xml") == run_command("ale.xml")
+    expect run_command("-r unmet.csv -r met.csv ale.xml") == rejection([
+      `ale.xml:46: hop 2 "East Kent Goldings": FORM is missing (required when USE is Dry Hop)`,
+      `ale.xml:3: recipe 1 "Towpath Pale Ale" is rejected: 1 problem`,
+    ])
+  })
+}
+
+test "nothing is checked if a table can't be used" with scenarios {
+  with_tool(() => {
+    scenarios.write_file("t.csv", "record,type,field\nHOP,Aroma,FORM\n")
+    expect run_command("-r t.csv ale.xml") == CommandResult {
+      exit_code: 2,
+      stderr: "t.csv:2: \"Aroma\" is ambiguous: write USE=Aroma or TYPE=Aroma\n",
+    }
+
+    expect run_command("-r x ale.xml")
+      == CommandResult { exit_code: 2, stderr: "beercheck: \"x\": no such file or folder\n" }
+  })
+}
+
 test "each recipe in a file is judged by itself" with scenarios {
   good = recipe_xml(listed("HOP", samples.hop))
   bad = recipe_xml(mash_with(changed(samples.step, "STEP_TIME", none)))
