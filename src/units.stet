@@ -64,10 +64,35 @@ pub fn Measure.show(self, stored: Number, system: System) -> Text {
 
 // Returns the quantity as a count of the unit's last digit, so 1.25 lb is 125.
 fn Unit.convert(self, stored: Number) -> Integer {
+  // The result is within half a step of the exact quantity, which is top / bottom.
+  spec top = @exactly(stored.numerator.value(), stored.denominator.value()).0
+  spec bottom = @exactly(stored.numerator.value(), stored.denominator.value()).1
+  claim -bottom <= 2 * (result.value() * bottom - top * @steps_per_unit()) <= bottom
+
   divisor = stored.denominator.mul_int(@per)
   exact = stored.numerator.mul_int(@times).add(divisor.mul_int(@plus))
   exact.mul_int(@steps_per_unit()).div_rounded(divisor, :half_up)
     else panic("a denominator is positive")
+}
+
+// The stored value n / d in this unit, as a fraction. It's written from the units' definitions, and
+// doesn't use the table's ratios, so that a slip in either is caught.
+spec fn Unit.exactly(self, n: Int, d: Int) -> (Int, Int) {
+  micrograms_per_pound = 453_592_370
+  cubic_micrometers_per_gallon = 231 * 25_400 * 25_400 * 25_400
+  micrograms = n * 1_000_000_000
+  cubic_micrometers = n * 1_000_000_000_000_000
+  match self {
+    :kilogram | :liter | :celsius | :minute | :percent | :lovibond | :srm | :plain => (n, d)
+    :gram | :milliliter => (1000 * n, d)
+    :pound => (micrograms, d * micrograms_per_pound)
+    :ounce => (16 * micrograms, d * micrograms_per_pound)
+    :gallon => (cubic_micrometers, d * cubic_micrometers_per_gallon)
+    :quart => (4 * cubic_micrometers, d * cubic_micrometers_per_gallon)
+    :fluid_ounce => (128 * cubic_micrometers, d * cubic_micrometers_per_gallon)
+    :fahrenheit => (180 * n + 32 * 100 * d, 100 * d)
+    :day => (n, 24 * 60 * d)
+  }
 }
 
 fn Unit.steps_per_unit(self) -> Int { [1, 10, 100, 1000][@places] }
