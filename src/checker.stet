@@ -1,10 +1,31 @@
 // Decides whether a recipe is accepted, and says what's wrong with one that isn't.
 import ./records { Recipe, Record, Stray }
-import ./requirements { Requirement }
+import ./requirements { Requirement, satisfies }
 import ./schema
 
 // Only `judge` makes one of these, and only these can be printed.
 pub type Accepted { pub readonly recipe: Recipe }
+  claim every part in @recipe.parts { can_be_brewed(part) }
+
+// What a brewer can't do without. It's written apart from `requirements.standard`, so that a slip
+// there is caught.
+spec fn can_be_brewed(record: Record) -> Bool {
+  given = record.fields
+  match record.kind {
+    :hop => given.has("NAME")
+      and given.has("ALPHA")
+      and given.has("AMOUNT")
+      and given.has("USE")
+      and given.has("TIME")
+    :mash_step => given.has("NAME")
+      and given.has("TYPE")
+      and given.has("STEP_TEMP")
+      and given.has("STEP_TIME")
+      and (given.has("INFUSE_AMOUNT") or not record.declares("TYPE", "Infusion"))
+    :fermentable | :yeast => given.has("NAME") and given.has("AMOUNT")
+    :recipe | :style | :mash => true
+  }
+}
 
 pub type Verdict = accepted(Accepted) | rejected(List<Problem>)
 
@@ -18,11 +39,67 @@ pub type Fault =
 
 // `further` has the user's requirements, which add to the standard ones.
 pub fn judge(take recipe: Recipe, further: [Requirement]) -> Verdict {
+  spec given = old recipe
+  spec rules = requirements.standard + further
+
+  // What's accepted is the recipe that was given, and it meets every requirement.
+  claim if result is :accepted(accepted) {
+    identical(accepted.recipe, given)
+      and is_complete(given.header, rules)
+      and every part in given.parts { is_complete(part, rules) }
+  }
+
+  // A rejection names each missing field of each record.
+  claim if result is :rejected(problems) {
+    names_gaps(problems, given.header, rules)
+      and every part in given.parts { names_gaps(problems, part, rules) }
+  }
+
+  // Nothing is rejected without cause.
+  claim if given.strays.is_empty()
+      and is_sound(given.header, rules)
+      and (every part in given.parts { is_sound(part, rules) }) {
+    result is :accepted(_)
+  }
+
   all = requirements.standard + further
   var problems = problems_of(recipe.header, all)
-  for part in recipe.parts { problems.append(problems_of(part, all)) }
+  for at, part in recipe.parts {
+    invariant names_gaps(problems, recipe.header, all)
+    invariant every done in recipe.parts[..at] { names_gaps(problems, done, all) }
+
+    problems.append(problems_of(part, all))
+  }
+
   problems.append(recipe.strays.map(stray_problem))
-  if problems.is_empty() { :accepted(Accepted { recipe }) } else { :rejected(problems) }
+  if not problems.is_empty() { return :rejected(problems) }
+  prove every part in recipe.parts { can_be_brewed(part) } by { standard_is_enough(part) }
+  :accepted(Accepted { recipe })
+}
+
+proof fn standard_is_enough(record: Record) {
+  claim if is_complete(record, requirements.standard) { can_be_brewed(record) }
+}
+
+spec fn is_complete(record: Record, rules: [Requirement]) -> Bool {
+  every rule in rules { satisfies(record, rule) }
+}
+
+spec fn is_sound(record: Record, rules: [Requirement]) -> Bool {
+  is_complete(record, rules) and invalid_fields(record).is_empty()
+}
+
+spec fn names_gaps(problems: [Problem], record: Record, rules: [Requirement]) -> Bool {
+  every rule in rules {
+    satisfies(record, rule) or any problem in problems { names(problem, record, rule.tag) }
+  }
+}
+
+spec fn names(problem: Problem, record: Record, tag: Str) -> Bool {
+  problem.line == record.line
+    and problem.subject == record.label()
+    and problem.fault is :missing(rule)
+    and rule.tag == tag
 }
 
 pub fn stray_problem(stray: Stray) -> Problem {
@@ -30,6 +107,9 @@ pub fn stray_problem(stray: Stray) -> Problem {
 }
 
 fn problems_of(record: Record, all: [Requirement]) -> List<Problem> {
+  claim names_gaps(result, record, all)
+  claim result.is_empty() == is_sound(record, all)
+
   missing = requirements.unmet(record, all).map(requirement => Fault.missing(requirement))
   (missing + invalid_fields(record)).map(fault => {
     Problem { line: record.line, subject: record.label(), fault }

@@ -28,7 +28,21 @@ fn of_type(kind: Kind, choice: Str, tags: [Str]) -> List<Requirement> {
   tags.map(tag => Requirement { kind, of_type: Type { tag: "TYPE", choice }, tag })
 }
 
-pub fn Requirement.is_unmet_by(self, record: Record) -> Bool {
+pub spec fn satisfies(record: Record, requirement: Requirement) -> Bool {
+  has_type = if requirement.of_type is some(declared) {
+    record.declares(declared.tag, declared.choice)
+  } else {
+    true
+  }
+
+  if record.kind == requirement.kind and has_type {
+    record.fields.has(requirement.tag)
+  } else {
+    true
+  }
+}
+
+fn Requirement.is_unmet_by(self, record: Record) -> Bool {
   if record.kind != @kind or record.fields.has(@tag) { return false }
   declared = @of_type else return true
   record.declares(declared.tag, declared.choice)
@@ -36,6 +50,12 @@ pub fn Requirement.is_unmet_by(self, record: Record) -> Bool {
 
 // Returns one requirement for each field that the record lacks, though several may ask for it.
 pub fn unmet(record: Record, requirements: [Requirement]) -> List<Requirement> {
+  claim every requirement in requirements {
+    satisfies(record, requirement) or any named in result { named.tag == requirement.tag }
+  }
+
+  claim every named in result { requirements.has(named) and not satisfies(record, named) }
+
   var found = List<Requirement>()
   for requirement in requirements {
     if requirement.is_unmet_by(record) and not found.any(each => each.tag == requirement.tag) {
