@@ -55,6 +55,11 @@ test "a mashed recipe needs its mash and its efficiency" {
     })
 }
 
+test "a mash whose fields are all blank is no mash, but its steps are still checked" {
+  expect messages("<MASH><NAME/><MASH_STEPS/></MASH>").is_empty()
+  expect messages("<MASH>{listed("MASH_STEP", "")}</MASH>").size == 5
+}
+
 test "an unknown type can't be used to get past a requirement" {
   step = changed(changed(samples.step, "TYPE", "Infuse"), "INFUSE_AMOUNT", none)
   expect messages(mash_with(step)) == [

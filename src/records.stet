@@ -100,10 +100,11 @@ fn Recipe.collect(edit self, parent: Element, path: Str, edit counts: Map<Kind, 
   }
 }
 
-// An empty <MASH/> says that there's no mash, but an empty <HOP/> is a hop that lacks everything.
+// A blank MASH says that there's no mash, but an empty <HOP/> is a hop that lacks everything.
 fn kind_of(element: Element) -> Kind? {
   kind = try Kind.from_tag(element.name.upper_ascii())
-  if kind.is_in_list or not element.children.is_empty() { kind } else { none }
+  is_filled_in = not element.children.is_empty() and element.has_text()
+  if kind.is_in_list or is_filled_in { kind } else { none }
 }
 
 fn read_record(element: Element, kind: Kind, position: Int) -> Record {
