@@ -16,3 +16,26 @@
 4. A value that's missing, blank or unreadable is never taken for zero.
 5. A printed quantity is the stored one, in my units, apart from rounding its last digit.
 6. A complete recipe is accepted, and none of its grains, hops, yeasts or mash steps is dropped.
+
+## Other rules
+- Each recipe in a file is judged by itself, so the valid ones are printed even if another is rejected.
+- The root is RECIPES or a lone RECIPE. A file with no recipe is rejected.
+- Tags, choices such as "Dry Hop", and a table's cells may be in any case.
+- A choice that BeerXML 1.0 doesn't list, such as a USE of "Whirlpool", rejects the recipe.
+- A known field rejects the recipe, even if it's optional, when it's given twice with different values,
+  or its number is unreadable or impossible: negative, below absolute zero, or an acid, an oil or an
+  attenuation over 100%. Unknown tags are ignored, and so is what VERSION says.
+- A record that's out of place, such as a HOP outside HOPS, rejects its recipe, and so does an unknown
+  record inside a list. One outside any recipe is reported and gives exit code 1.
+- A MASH or a STYLE whose fields are all blank counts as absent. A mash may have no steps.
+- Yeast is a volume unless AMOUNT_IS_WEIGHT is TRUE, as BeerXML says.
+- US units are pounds for fermentables, ounces for hops, gallons for the batch, quarts for mash water,
+  and ounces or fluid ounces for yeast. Dry hops are timed in days in both systems.
+- A tie rounds away from zero. Apart from a temperature, a quantity that isn't zero but would round to
+  it is printed as, say, `<0.01 oz`.
+- A table with a mistake stops the run before any recipe is checked. A misspelled field isn't a mistake
+  that can be seen, so it's reported as missing from each record that its row applies to.
+- A file is UTF-8, UTF-16 with a byte-order mark, or declared as ISO-8859-1 or Windows-1252. If it's
+  valid UTF-8, it's read as that whatever it declares.
+- To protect memory, a DOCTYPE with its own declarations, nesting beyond 256 levels and a number with
+  more than about 5,000 digits are refused.
