@@ -55,7 +55,7 @@ DECOCTION_AMT, though a table can require that they're there. Nothing is estimat
 
 Proved, for the records that were found in the file:
 - In an accepted recipe, every record has each field that the built-in requirements and your parsed
-  table ask of its type. Apart from that list, it's proved that each hop has a name, an alpha, an amount,
+  table ask of its type. A separate claim says that each hop has a name, an alpha, an amount,
   a use and a time, each mash step a name, a type, a temperature and a time, and each infusion its water.
 - A rejection lists every missing field, with its record.
 - A recipe is accepted if nothing is missing or misplaced, and the check of values objects to none.
