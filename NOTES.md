@@ -26,7 +26,8 @@
   or its number is unreadable or impossible: negative, below absolute zero, or an acid, an oil or an
   attenuation over 100%. Unknown tags are ignored, and so is what VERSION says.
 - A record that's out of place, such as a HOP outside HOPS, rejects its recipe, and so does an unknown
-  record inside a list. One outside any recipe is reported and gives exit code 1.
+  record inside a list, or a known field that stands directly in one and isn't blank.
+- A record outside any recipe is reported and gives exit code 1.
 - A MASH or a STYLE whose fields are all blank counts as absent. A mash may have no steps.
 - Yeast is a volume unless AMOUNT_IS_WEIGHT is TRUE, as BeerXML says.
 - US units are pounds for fermentables, ounces for hops, gallons for the batch, quarts for mash water,

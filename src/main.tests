@@ -14,6 +14,14 @@ fn rejection(lines: [Str]) -> CommandResult {
   CommandResult { exit_code: 1, stderr: lines.map(line => "{line}\n").join("") }
 }
 
+// The pale ale, with each line blanked that has one of these texts.
+fn pale_ale_without(texts: [Str]) -> Text {
+  whole = pale_ale.utf8_lossy()
+  whole.lines()
+    .map(line => if texts.any(text => line.contains(text)) { "" } else { line })
+    .join("\n")
+}
+
 test "a valid recipe is printed in the units asked for" with scenarios {
   with_tool(() => {
     expect run_command("--units us ale.xml")
@@ -33,6 +41,34 @@ test "an incomplete recipe is rejected, and nothing of it is printed" with scena
       `-:71: mash step 1 "Conversion": INFUSE_AMOUNT is missing (required when TYPE is Infusion)`,
       `-:3: recipe 1 "Towpath Pale Ale" is rejected: 2 problems`,
     ])
+  })
+}
+
+test "mash steps that have lost their own tags are rejected" with scenarios {
+  with_tool(() => {
+    expect run_command("-", input: pale_ale_without(["MASH_STEP>", "INFUSE_AMOUNT"])) == rejection([
+      "-:72: <NAME> doesn't belong inside <MASH_STEPS>",
+      "-:73: <VERSION> doesn't belong inside <MASH_STEPS>",
+      "-:74: <TYPE> doesn't belong inside <MASH_STEPS>",
+      "-:76: <STEP_TEMP> doesn't belong inside <MASH_STEPS>",
+      "-:77: <STEP_TIME> doesn't belong inside <MASH_STEPS>",
+      "-:80: <NAME> doesn't belong inside <MASH_STEPS>",
+      "-:81: <VERSION> doesn't belong inside <MASH_STEPS>",
+      "-:82: <TYPE> doesn't belong inside <MASH_STEPS>",
+      "-:83: <STEP_TEMP> doesn't belong inside <MASH_STEPS>",
+      "-:84: <STEP_TIME> doesn't belong inside <MASH_STEPS>",
+      "-:85: <RAMP_TIME> doesn't belong inside <MASH_STEPS>",
+      `-:3: recipe 1 "Towpath Pale Ale" is rejected: 11 problems`,
+    ])
+  })
+}
+
+test "ingredients that have lost their own tags are rejected" with scenarios {
+  (tag, line) = each(("FERMENTABLE", 20), ("HOP", 38), ("YEAST", 57))
+  with_tool(() => {
+    run = run_command("-", input: pale_ale_without(["{tag}>"]))
+    expect run.exit_code == 1 and run.stdout == ""
+    expect run.stderr.starts_with("-:{line}: <NAME> doesn't belong inside <{tag}S>\n")
   })
 }
 

@@ -1,5 +1,6 @@
 // Finds the recipes in a BeerXML document, and the records in each. Nothing is checked here.
 import unicode
+import ./schema
 import ./xml { Element }
 
 // `parent` is the path from a RECIPE to the element that holds this kind of record.
@@ -21,8 +22,8 @@ pub type Value = text(Text) | nested | conflicting
 // tag and leaves out blank fields, so that a blank field and an absent one are equally missing.
 pub data Record { kind: Kind, position: Int, line: Int, fields: Map<Text, Value> }
 
-// An element that looks like a record, but is where BeerXML has no such record. To skip it could
-// drop an ingredient, or let an incomplete one through.
+// An element that looks like a record or a record's field, but is where BeerXML has no such thing.
+// To skip it could drop an ingredient, or let an incomplete one through.
 pub data Stray { tag: Text, line: Int, parent: Text }
 
 pub data Recipe { header: Record, parts: List<Record> = [], strays: List<Stray> = [] }
@@ -84,19 +85,28 @@ fn read_recipe(element: Element, position: Int) -> Recipe {
 
 // Adds the records and the strays at any depth below `parent`, whose path is `path`.
 fn Recipe.collect(edit self, parent: Element, path: Str, edit counts: Map<Kind, Int>) {
-  is_list = Kind.all.any(kind => kind.is_in_list and kind.parent == path)
+  parent_tag = parent.name.upper_ascii()
   for child in parent.children {
     tag = child.name.upper_ascii()
-    kind = kind_of(child)
-    if kind is some(known) and known.parent == path {
+    if kind_of(child) is some(known) and known.parent == path {
       counts.increment(known)
       @parts.push(read_record(child, known, counts[known]))
-    } else if kind is not none or (is_list and not child.children.is_empty()) {
-      @strays.push(Stray { tag, line: child.line, parent: parent.name.upper_ascii() })
+    } else if is_stray(child, tag, parent_tag) {
+      @strays.push(Stray { tag, line: child.line, parent: parent_tag })
       continue
     }
 
     if not child.children.is_empty() { @collect(child, "{path}/{tag}", edit counts) }
+  }
+}
+
+// Returns whether an element that isn't one of its parent's records has to be reported.
+fn is_stray(element: Element, tag: Str, parent_tag: Str) -> Bool {
+  kind_of(element) is not none or match parent_tag {
+    "FERMENTABLES" | "HOPS" | "YEASTS" | "MASH_STEPS" => {
+      not element.children.is_empty() or (schema.is_field(tag) and element.has_text())
+    }
+    else => false
   }
 }
 

@@ -41,6 +41,18 @@ test "a record that's out of place isn't skipped" {
   expect document("<RECIPES><HOPS><HOP/></HOPS></RECIPES>").strays.size == 1
 }
 
+test "a field that stands directly in a list isn't skipped" {
+  list = each("FERMENTABLES", "HOPS", "YEASTS", "MASH_STEPS")
+  loose = "<{list}><name>Saaz</name></{list}>"
+  expect strays(each(loose, "<MASH>{loose}</MASH>")) == ["{list}/NAME"]
+  expect strays("<HOPS><HOP/><TIME>5</TIME><HOP/><YIELD>80</YIELD></HOPS>")
+    == ["HOPS/TIME", "HOPS/YIELD"]
+}
+
+test "a list may hold a blank field, or an unknown one" {
+  expect strays("<HOPS><NAME> </NAME><COUNT>1</COUNT><HOP/></HOPS>").is_empty()
+}
+
 test "the root is a list of recipes, or one" {
   expect document("<RECIPES><RECIPE/><RECIPE/></RECIPES>").recipes.map(r => r.header.label())
     == ["recipe 1", "recipe 2"]

@@ -43,7 +43,10 @@ pub table format_of(kind: Kind, tag: Str) -> Format? {
   _            | _                                      => none
 }
 
-// The same, but allows for the fields whose measure depends on another field of the record.
+// Returns whether any kind of record has a field with this tag.
+pub fn is_field(tag: Str) -> Bool { Kind.all.any(kind => format_of(kind, tag) is not none) }
+
+// Like `format_of`, but allows for the fields whose measure depends on another field of the record.
 pub fn format_in(record: Record, tag: Str) -> Format? {
   match (record.kind, tag) {
     (:yeast, "AMOUNT") if record.declares("AMOUNT_IS_WEIGHT", "TRUE") => :quantity(:small_weight)
