@@ -27,7 +27,7 @@
   attenuation over 100%. Unknown tags are ignored, and so is what VERSION says.
 - A record that's out of place, such as a HOP outside HOPS, rejects its recipe, and so does an unknown
   record inside a list, or a known field that stands directly in one and isn't blank.
-- A record outside any recipe is reported and gives exit code 1.
+- A record outside any recipe, even an empty HOP, is reported and gives exit code 1, as does a known field.
 - A MASH or a STYLE whose fields are all blank counts as absent. A mash may have no steps.
 - Yeast is a volume unless AMOUNT_IS_WEIGHT is TRUE, as BeerXML says.
 - US units are pounds for fermentables, ounces for hops, gallons for the batch, quarts for mash water,

@@ -112,6 +112,25 @@ test "each recipe in a file is judged by itself" with scenarios {
   })
 }
 
+test "a record outside any recipe is reported, and the recipe is still printed" with scenarios {
+  (tag, stray) = each(
+    ("HOP", "<HOP>{samples.fields(samples.hop)}</HOP>"),
+    ("HOP", "<hop>Saaz</hop>"),
+    ("MASH_STEP", "<MASH_STEP/>"),
+    ("HOPS", listed("HOP", samples.hop)),
+    ("MASH", mash_with(samples.step)),
+    ("BATCH_SIZE", "<BATCH_SIZE>20</BATCH_SIZE>"),
+  )
+  good = recipe_xml("")
+  input = "<RECIPES>\n{each(stray + good, good + stray)}</RECIPES>"
+  with_tool(() => {
+    expect run_command("-", input: input) == CommandResult {
+      ..rejection(["-:2: <{tag}> doesn't belong inside <RECIPES>"]),
+      stdout: run_command("-", input: good).stdout,
+    }
+  })
+}
+
 test "a file that isn't a recipe is rejected" with scenarios {
   with_tool(() => {
     expect run_command("-", input: "malt")

@@ -66,7 +66,7 @@ pub fn read_document(root: Element) -> Document {
       tag = child.name.upper_ascii()
       if tag == "RECIPE" {
         document.recipes.push(read_recipe(child, document.recipes.size + 1))
-      } else if not child.children.is_empty() {
+      } else if is_stray(child, tag, "RECIPES") {
         document.strays.push(Stray { tag, line: child.line, parent: "RECIPES" })
       }
     }
@@ -103,7 +103,7 @@ fn Recipe.collect(edit self, parent: Element, path: Str, edit counts: Map<Kind, 
 // Returns whether an element that isn't one of its parent's records has to be reported.
 fn is_stray(element: Element, tag: Str, parent_tag: Str) -> Bool {
   kind_of(element) is not none or match parent_tag {
-    "FERMENTABLES" | "HOPS" | "YEASTS" | "MASH_STEPS" => {
+    "RECIPES" | "FERMENTABLES" | "HOPS" | "YEASTS" | "MASH_STEPS" => {
       not element.children.is_empty() or (schema.is_field(tag) and element.has_text())
     }
     else => false
