@@ -7,6 +7,9 @@
 - **Is an infusion of 0 liters complete?** It's accepted and printed as 0, since the file says so.
 - **How strict should the other records be?** They need what BeerXML 1.0 requires of them, except that
   a recipe may lack a BREWER, a STYLE or a list of ingredients, as traded files often do.
+- **Is a misspelled list an unknown tag?** If a list and its records are both misspelled, as in
+  `<HOPPS><HOPP>`, they look like a program's own addition. They're ignored, and the recipe is printed
+  without them.
 - BeerXML's own text wasn't at hand, so its fields were written from memory, in src/schema.stet.
 
 ## Rules that must always hold
@@ -27,6 +30,7 @@
   attenuation over 100%. Unknown tags are ignored, and so is what VERSION says.
 - A record that's out of place, such as a HOP outside HOPS, rejects its recipe, and so does an unknown
   record inside a list, or a known field that stands directly in one and isn't blank.
+- So does an AMOUNT, ALPHA, STEP_TEMP, STEP_TIME or INFUSE_AMOUNT directly in a RECIPE or a MASH.
 - A record outside any recipe, even an empty HOP, is reported and gives exit code 1, as does a known field.
 - A MASH or a STYLE whose fields are all blank counts as absent. A mash may have no steps.
 - Yeast is a volume unless AMOUNT_IS_WEIGHT is TRUE, as BeerXML says.

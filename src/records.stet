@@ -106,6 +106,11 @@ fn is_stray(element: Element, tag: Str, parent_tag: Str) -> Bool {
     "RECIPES" | "FERMENTABLES" | "HOPS" | "YEASTS" | "MASH_STEPS" => {
       not element.children.is_empty() or (schema.is_field(tag) and element.has_text())
     }
+    // These are left when a record has lost its list's tags too. Other fields, such as COLOR, could
+    // be a program's own additions to a recipe.
+    "RECIPE" | "MASH" => {
+      tag is "AMOUNT" | "ALPHA" | "STEP_TEMP" | "STEP_TIME" | "INFUSE_AMOUNT" and element.has_text()
+    }
     else => false
   }
 }

@@ -53,6 +53,13 @@ test "a list may hold a blank field, or an unknown one" {
   expect strays("<HOPS><NAME> </NAME><COUNT>1</COUNT><HOP/></HOPS>").is_empty()
 }
 
+test "a record that has lost its list's tags too isn't skipped" {
+  tag = each("AMOUNT", "ALPHA", "STEP_TEMP", "STEP_TIME", "INFUSE_AMOUNT")
+  expect strays("<{tag}>5</{tag}>") == ["RECIPE/{tag}"]
+  expect strays("<MASH><{tag}>5</{tag}></MASH>") == ["MASH/{tag}"]
+  expect strays("<{tag}/><COLOR>8</COLOR><MISCS><MISC><AMOUNT>1</AMOUNT></MISC></MISCS>").is_empty()
+}
+
 test "the root is a list of recipes, or one" {
   expect document("<RECIPES><RECIPE/><RECIPE/></RECIPES>").recipes.map(r => r.header.label())
     == ["recipe 1", "recipe 2"]
