@@ -89,6 +89,14 @@ test "a value has to be possible" {
   expect messages(mash_with(changed(samples.step, "STEP_TEMP", "-273.16"))).size == 1
 }
 
+test "no acid, oil or attenuation is over 100%, but a yield may be" {
+  tag = each("BETA", "HSI", "HUMULENE", "CARYOPHYLLENE", "COHUMULONE", "MYRCENE")
+  expect hop_messages(tag, "101") == ["hop 1 \"Saaz\": {tag} is \"101\", but has to be at most 100"]
+  expect messages(listed("YEAST", "{samples.yeast},ATTENUATION=101"))
+    == [`yeast 1 "Chico": ATTENUATION is "101", but has to be at most 100`]
+  expect messages(listed("FERMENTABLE", changed(samples.grain, "YIELD", "101"))).is_empty()
+}
+
 test "a hop outside HOPS is rejected" {
   expect messages("<HOP>{samples.fields(samples.hop)}</HOP>")
     == ["<HOP> doesn't belong inside <RECIPE>"]

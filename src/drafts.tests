@@ -101,6 +101,10 @@ pub data Draft { kind: Text, values: Map<Text, Text> }
 // `parts` are in the order that they're written.
 pub data DraftRecipe { header: Draft, parts: List<Draft> }
 
+pub fn Draft.has(self, tag: Str) -> Bool {
+  @values.get(tag) is some(value) and not value.is_blank()
+}
+
 pub fn Draft.says(self, tag: Str, value: Str) -> Bool { @values.get(tag) == value }
 
 pub fn Draft.is_mashed(self) -> Bool { @says("TYPE", "All Grain") or @says("TYPE", "Partial Mash") }
@@ -146,7 +150,7 @@ fn complete_record(kind: Str, edit rng: Rng) -> Draft {
   draft
 }
 
-pub fn any_value(holds: Holds, edit rng: Rng) -> Text {
+fn any_value(holds: Holds, edit rng: Rng) -> Text {
   match holds {
     :text => "No. {rng.below(1000)}"
     :choice(choices) => rng.choice(choices.split(',').list()) else panic("there's a choice")
@@ -156,6 +160,46 @@ pub fn any_value(holds: Holds, edit rng: Rng) -> Text {
       "{millionths / 1_000_000}.{(millionths % 1_000_000).zero_pad(6)}"
     }
   }
+}
+
+// Now and then removes some fields, or leaves them blank. One is always kept, since a MASH with
+// none isn't a record at all. checker.tests has that case.
+pub fn Draft.lose_fields(edit self, edit rng: Rng) {
+  if rng.below(10) > 0 { return }
+  var tags = @values.keys()
+  rng.shuffle(edit tags)
+  for tag in tags[1..] {
+    match rng.below(8) {
+      0 => _ = @values.swap_remove(tag)
+      1 => @values[tag] = " "
+      else => {}
+    }
+  }
+}
+
+// A row of the user's table. `of_type` is a field's tag, and one of its choices.
+pub data Row { kind: Text, of_type: (Text, Text)?, tag: Text }
+
+pub fn any_row(edit rng: Rng) -> Row {
+  kind = ["RECIPE", "FERMENTABLE", "HOP", "YEAST", "MASH", "MASH_STEP"][rng.below(6)]
+  fields = fields_of(kind)
+  var row = Row { kind, of_type: none, tag: fields[rng.below(fields.size)].tag }
+  for field in fields {
+    if field.tag is "USE" | "TYPE" | "FORM" and rng.below(2) == 0 {
+      row.of_type = (Text(field.tag), any_value(field.holds, edit rng))
+    }
+  }
+
+  row
+}
+
+pub fn csv_of(rows: [Row]) -> Text {
+  lines = rows.map(row => {
+    type_name = if row.of_type is some((tag, choice)) { "{tag}={choice}" } else { "*" }
+    "{row.kind},{type_name},{row.tag}\n"
+  })
+
+  "record,type,field\n{lines.join("")}"
 }
 
 // Each record begins on a line of its own.

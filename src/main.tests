@@ -77,7 +77,8 @@ test "the user's tables add required fields" with scenarios {
     scenarios.write_file("met.csv", "record,type,field\nMASH_STEP,Temperature,RAMP_TIME\n")
     scenarios.write_file("unmet.csv", "record,type,field\nHOP,Dry Hop,FORM\n")
     expect run_command("--require met.csv ale.xml") == run_command("ale.xml")
-    expect run_command("-r unmet.csv -r met.csv ale.xml") == rejection([
+    tables = each("-r unmet.csv -r met.csv", "-r met.csv -r unmet.csv")
+    expect run_command("{tables} ale.xml") == rejection([
       `ale.xml:46: hop 2 "East Kent Goldings": FORM is missing (required when USE is Dry Hop)`,
       `ale.xml:3: recipe 1 "Towpath Pale Ale" is rejected: 1 problem`,
     ])

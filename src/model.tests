@@ -1,5 +1,38 @@
 // What the program should say of a made-up recipe, worked out from README.md and NOTES.md alone.
-import ./drafts { Draft, DraftRecipe, Field, fields_of }
+import ./drafts { Draft, DraftRecipe, Field, Row, fields_of }
+
+// A missing field, and the line and the name of its record.
+pub data Gap { line: Int, label: Text, tag: Text }
+
+// The recipe is number `position` in its file, and begins on `line`.
+pub fn gaps(recipe: DraftRecipe, position: Int, line: Int, rows: [Row]) -> List<Gap> {
+  var found = gaps_in(recipe.header, position, line, rows)
+  for at, part in recipe.parts {
+    earlier = recipe.parts[..at].count(other => other.kind == part.kind)
+    found += gaps_in(part, earlier + 1, line + 1 + at, rows)
+  }
+
+  found
+}
+
+fn gaps_in(record: Draft, position: Int, line: Int, rows: [Row]) -> List<Gap> {
+  fields_of(record.kind)
+    .filter(field => record.needs(field) or rows.any(row => asks_for(row, record, field.tag)))
+    .filter(field => not record.has(field.tag))
+    .map(field => Gap { line, label: label_of(record, position), tag: field.tag })
+}
+
+fn asks_for(row: Row, record: Draft, tag: Str) -> Bool {
+  if row.kind != record.kind or row.tag != tag { return false }
+  if row.of_type is some((type_tag, choice)) { record.says(type_tag, choice) } else { true }
+}
+
+pub fn label_of(record: Draft, position: Int) -> Text {
+  var label = record.kind.lower_ascii().replace("_", " ")
+  if record.kind != "MASH" { label += " {position}" }
+  if record.has("NAME") { label += " \"{record.values["NAME"]}\"" }
+  label
+}
 
 // The sheet's lines that aren't blank, with single spaces.
 pub fn sheet(recipe: DraftRecipe, in_us_units: Bool) -> List<Text> {
@@ -19,14 +52,14 @@ pub fn sheet(recipe: DraftRecipe, in_us_units: Bool) -> List<Text> {
 
 fn facts(record: Draft, in_us_units: Bool) -> List<Text> {
   fields_of(record.kind)
-    .filter(field => field.heading != "" and record.values.has(field.tag))
+    .filter(field => field.heading != "" and record.has(field.tag))
     .map(field => "{field.heading} {cell(record, field, in_us_units)}")
 }
 
 fn listing(title: Str, records: [Draft], in_us_units: Bool) -> List<Text> {
   first = records.first() else return []
   columns = fields_of(first.kind)
-    .filter(field => field.heading != "" and records.any(record => record.values.has(field.tag)))
+    .filter(field => field.heading != "" and records.any(record => record.has(field.tag)))
   var lines: List<Text> = [title, columns.map(field => field.heading).join(" ")]
   for record in records {
     lines.push(columns.map(field => cell(record, field, in_us_units)).join(" "))
@@ -36,7 +69,8 @@ fn listing(title: Str, records: [Draft], in_us_units: Bool) -> List<Text> {
 }
 
 fn cell(record: Draft, field: Field, in_us_units: Bool) -> Text {
-  value = record.values.get(field.tag) else return "-"
+  if not record.has(field.tag) { return "-" }
+  value = record.values[field.tag]
   :number(metric, us) = field.holds else return value
   unit = match field.tag {
     "AMOUNT" if record.says("AMOUNT_IS_WEIGHT", "TRUE") => if in_us_units { "oz" } else { "g" }

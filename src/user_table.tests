@@ -64,3 +64,7 @@ test "a mistake in the table is refused, with its line" {
   expect complaint("{header}HOP,*,FORM BETA")
     == `3: "FORM BETA" isn't a field's tag, such as RAMP_TIME`
 }
+
+test "a table that isn't text is refused" {
+  expect parse(concat(["record,type,field\nHOP,*,F", [0xf6]])) fails Mistake { line: 1, .. }
+}

@@ -44,6 +44,12 @@ expect_exit 1 "$PROGRAM" incomplete.xml
 expect_count err 'TIME is missing' 50000
 [ ! -s out ]
 
+# A recipe that couldn't be written doesn't count as printed.
+if [ -c /dev/full ]; then
+  expect_exit 3 sh -c '"$PROGRAM" complete.xml > /dev/full'
+  expect_text err 'the output is incomplete'
+fi
+
 expect_exit 2 "$PROGRAM" missing
 expect_text err 'no such file or folder'
 
