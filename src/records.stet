@@ -3,6 +3,8 @@ import unicode
 import ./schema
 import ./xml { Element }
 
+part proofs/records
+
 // `parent` is the path from a RECIPE to the element that holds this kind of record.
 pub table Kind | tag: Str      | noun: Str     | parent: Str?             | is_in_list: Bool {
   recipe       | "RECIPE"      | "recipe"      | none                     | true
@@ -59,6 +61,19 @@ pub fn Recipe.parts_of(self, kind: Kind) -> List<Record> {
 
 // The root is RECIPES or a lone RECIPE. A document with any other root has no recipes.
 pub fn read_document(root: Element) -> Document {
+  // Each RECIPE element gives one recipe, in the file's order.
+  claim result.recipes.size == recipes_in(root).size
+  claim every at, element in recipes_in(root) { is_all_of(result.recipes[at], element) }
+
+  // Whatever is or holds a record outside any recipe is a stray.
+  claim if root.name.upper_ascii() == "RECIPES" {
+    every child in root.children {
+      if is_outside_recipes(child) {
+        any stray in result.strays { stray.line == child.line }
+      }
+    }
+  }
+
   var document = Document {}
   match root.name.upper_ascii() {
     "RECIPE" => document.recipes.push(read_recipe(root, 1))
@@ -77,6 +92,8 @@ pub fn read_document(root: Element) -> Document {
 }
 
 fn read_recipe(element: Element, position: Int) -> Recipe {
+  claim is_all_of(result, element)
+
   var recipe = Recipe { header: read_record(element, :recipe, position) }
   var counts = Map<Kind, Int>()
   recipe.collect(element, "RECIPE", edit counts)
@@ -85,8 +102,26 @@ fn read_recipe(element: Element, position: Int) -> Recipe {
 
 // Adds the records and the strays at any depth below `parent`, whose path is `path`.
 fn Recipe.collect(edit self, parent: Element, path: Str, edit counts: Map<Kind, Int>) {
+  spec had = items_of(old @parts)
+  claim identical(@header, old @header) and @strays.size >= old @strays.size
+  claim if @strays.is_empty() { adds(had, items_of(@parts), items_below(parent)) }
+  claim if @strays.is_empty() { not has_loose_field(parent) }
+
   parent_tag = parent.name.upper_ascii()
-  for child in parent.children {
+  proof adds_nothing(had)
+  for at, child in parent.children {
+    invariant identical(@header, old @header) and @strays.size >= old @strays.size
+    invariant if @strays.is_empty() {
+      adds(had, items_of(@parts), items_among(parent.children[..at]))
+    }
+
+    invariant if @strays.is_empty() {
+      every done in parent.children[..at] {
+        not is_loose_in(done, parent) and not has_loose_field(done)
+      }
+    }
+
+    spec before_child = items_of(@parts)
     tag = child.name.upper_ascii()
     if kind_of(child) is some(known) and known.parent == path {
       counts.increment(known)
@@ -96,7 +131,20 @@ fn Recipe.collect(edit self, parent: Element, path: Str, edit counts: Map<Kind, 
       continue
     }
 
+    spec with_child = items_of(@parts)
+    prove adds(before_child, with_child, as_item(child))
     if not child.children.is_empty() { @collect(child, "{path}/{tag}", edit counts) }
+    proof adds_nothing(with_child)
+    prove if @strays.is_empty() { adds(with_child, items_of(@parts), items_below(child)) }
+    proof adds_both(before_child, with_child, items_of(@parts), as_item(child), items_below(child))
+    proof adds_both(
+      had,
+      before_child,
+      items_of(@parts),
+      items_among(parent.children[..at]),
+      as_item(child) + items_below(child),
+    )
+    proof one_more_child(parent.children, at)
   }
 }
 
@@ -123,8 +171,12 @@ fn kind_of(element: Element) -> Kind? {
 }
 
 fn read_record(element: Element, kind: Kind, position: Int) -> Record {
+  claim result.kind == kind and is_read_from(result, element)
+
   var fields = Map<Text, Value>()
-  for child in element.children {
+  for at, child in element.children {
+    invariant are_fields_of(fields, element.children[..at])
+
     if not child.has_text() { continue }
     tag = child.name.upper_ascii()
     value: Value = if child.children.is_empty() { :text(unicode.trim(child.text)) } else { :nested }
@@ -133,4 +185,92 @@ fn read_record(element: Element, kind: Kind, position: Int) -> Record {
   }
 
   Record { kind, position, line: element.line, fields }
+}
+
+// The rest of this file defines the terms that its claims use.
+
+spec fn recipes_in(root: Element) -> [Element] {
+  if root.name.upper_ascii() == "RECIPE" { return [root] }
+  if root.name.upper_ascii() != "RECIPES" { return [] }
+  root.children.filter(child => child.name.upper_ascii() == "RECIPE")
+}
+
+spec fn is_outside_recipes(child: Element) -> Bool {
+  child.name.upper_ascii() != "RECIPE" and (item_kind(child) is not none or child.children.size > 0)
+}
+
+// Unless the recipe has a stray, which rejects it, it has each item that's anywhere inside the
+// element, once and in order, and no item has lost its own tags.
+spec fn is_all_of(recipe: Recipe, element: Element) -> Bool {
+  recipe.header.kind == :recipe
+    and is_read_from(recipe.header, element)
+    and (recipe.strays.size > 0 or are_read_from(items_of(recipe.parts), items_below(element)))
+    and (recipe.strays.size > 0 or not has_loose_field(element))
+}
+
+// An item is a grain, a hop, a yeast or a mash step. This doesn't use the table of kinds, so that a
+// slip there is caught.
+spec fn item_kind(element: Element) -> Kind? {
+  match element.name.upper_ascii() {
+    "FERMENTABLE" => :fermentable
+    "HOP" => :hop
+    "YEAST" => :yeast
+    "MASH_STEP" => :mash_step
+    else => none
+  }
+}
+
+spec fn items_below(parent: Element) -> [Element] {
+  parent.children.flat_map(child => as_item(child) + items_below(child))
+}
+
+spec fn as_item(element: Element) -> [Element] {
+  if item_kind(element) is none { [] } else { [element] }
+}
+
+spec fn items_of(parts: [Record]) -> [Record] {
+  parts.filter(part => part.kind is :fermentable | :hop | :yeast | :mash_step)
+}
+
+spec fn are_read_from(items: [Record], elements: [Element]) -> Bool {
+  items.size == elements.size and every at, item in items {
+    item_kind(elements[at]) == item.kind and is_read_from(item, elements[at])
+  }
+}
+
+// The record has just those of the element's fields that aren't blank, and each text is the file's.
+spec fn is_read_from(record: Record, element: Element) -> Bool {
+  opaque
+  record.line == element.line and are_fields_of(record.fields, element.children)
+}
+
+spec fn are_fields_of(fields: Map<Text, Value>, children: [Element]) -> Bool {
+  (every child in children {
+    if child.has_text() { holds(fields, child) }
+  })
+    and every tag, _ in fields {
+      any child in children { child.name.upper_ascii() == tag and child.has_text() }
+    }
+}
+
+spec fn holds(fields: Map<Text, Value>, child: Element) -> Bool {
+  match fields.get(child.name.upper_ascii()) {
+    none => false
+    some(:text(text)) => text == unicode.trim(child.text)
+    some(:nested | :conflicting) => true
+  }
+}
+
+// Whether a list at any depth directly holds a field that an item can't do without.
+spec fn has_loose_field(parent: Element) -> Bool {
+  parent.children.any(child => is_loose_in(child, parent) or has_loose_field(child))
+}
+
+spec fn is_loose_in(child: Element, parent: Element) -> Bool {
+  tag = child.name.upper_ascii()
+  is_needed = tag is "NAME" | "TYPE" | "AMOUNT" | "ALPHA" | "USE" | "TIME"
+    or tag is "STEP_TEMP" | "STEP_TIME" | "INFUSE_AMOUNT"
+  parent.name.upper_ascii() is "FERMENTABLES" | "HOPS" | "YEASTS" | "MASH_STEPS"
+    and is_needed
+    and child.has_text()
 }
