@@ -90,11 +90,11 @@ pub fn render(accepted: Accepted, system: System) -> Text {
   overview = style + facts([recipe.header], summary, system)
   [
     "{title}\n{"=".repeat(unicode.display_width(title))}\n{unicode.format_table(overview, [])}",
-    section("Fermentables", listing(recipe.parts_of(:fermentable), fermentable_columns, system)),
-    section("Hops", listing(recipe.parts_of(:hop), hop_columns, system)),
-    section("Yeast", listing(recipe.parts_of(:yeast), yeast_columns, system)),
+    section("Fermentables", listing(recipe, :fermentable, fermentable_columns, system)),
+    section("Hops", listing(recipe, :hop, hop_columns, system)),
+    section("Yeast", listing(recipe, :yeast, yeast_columns, system)),
     section("Mash", unicode.format_table(facts(recipe.parts_of(:mash), mash_summary, system), [])),
-    section("Mash steps", listing(recipe.parts_of(:mash_step), step_columns, system)),
+    section("Mash steps", listing(recipe, :mash_step, step_columns, system)),
     section("Notes", notes(recipe.header)),
     omissions(recipe.header),
   ]
@@ -131,15 +131,45 @@ fn facts(records: [Record], columns: [Column], system: System) -> List<List<Text
 }
 
 // A table of records of one kind. A column that none of them fills is left out.
-fn listing(records: [Record], all_columns: [Column], system: System) -> Text {
-  first = records.first() else return ""
-  columns = all_columns.filter(((tag, _)) => records.any(record => record.fields.has(tag)))
-  var rows: List<List<Text>> = [columns.map(((_, heading)) => Text(heading))]
-  for record in records {
-    rows.push(columns.map(((tag, _)) => shown(record, tag, system) else "-"))
+fn listing(recipe: Recipe, kind: Kind, all_columns: [Column], system: System) -> Text {
+  // What's laid out has a row for each of the recipe's records of this kind, in order.
+  spec wanted = recipe.parts.filter(part => part.kind == kind)
+  claim before unicode.format_table(rows, _) {
+    rows.size == 1 + wanted.size and every at, record in wanted {
+      is_row_of(rows[at + 1], record, filled(all_columns, wanted))
+    }
   }
 
-  unicode.format_table(rows, columns.map(((tag, _)) => alignment(first.kind, tag)))
+  claim wanted.is_empty() or any unicode.format_table returned table { result == table }
+
+  records = recipe.parts_of(kind)
+  if records.is_empty() { return "" }
+  columns = all_columns.filter(((tag, _)) => records.any(record => record.fields.has(tag)))
+  var rows: List<List<Text>> = [columns.map(((_, heading)) => Text(heading))]
+  for at, record in records {
+    invariant rows.size == 1 + at
+    invariant every done in 0..at { is_row_of(rows[done + 1], records[done], columns) }
+
+    rows.push(row_of(record, columns, system))
+  }
+
+  unicode.format_table(rows, columns.map(((tag, _)) => alignment(kind, tag)))
+}
+
+fn row_of(record: Record, columns: [Column], system: System) -> List<Text> {
+  claim is_row_of(result, record, columns)
+
+  columns.map(((tag, _)) => shown(record, tag, system) else "-")
+}
+
+spec fn filled(columns: [Column], records: [Record]) -> [Column] {
+  columns.filter(((tag, _)) => records.any(record => record.fields.has(tag)))
+}
+
+// A missing value is a dash, and so never a zero.
+spec fn is_row_of(row: [Text], record: Record, columns: [Column]) -> Bool {
+  row.size == columns.size
+    and every at, column in columns { record.fields.has(column.0) or row[at] == "-" }
 }
 
 fn alignment(kind: Kind, tag: Str) -> Align {

@@ -47,27 +47,26 @@ pub table Measure | metric: Unit | us: Unit     | least: Bound | most: Bound? {
 }
 
 pub fn Measure.show(self, stored: Number, system: System) -> Text {
+  claim is_faithful(result, stored, @stored_in(), system)
+
   unit = match system {
     :metric => @metric
     :us => @us
   }
 
   steps = unit.convert(stored)
+  prove unit.is_for(@stored_in(), system)
 
   // A pinch of something mustn't read as none of it.
-  if steps.is_zero() and not stored.numerator.is_zero() and self != :temperature {
-    return "<{unit.format(Integer.from_int(1))}"
-  }
-
-  unit.format(steps)
+  is_pinch = steps.is_zero() and not stored.numerator.is_zero() and self != :temperature
+  text = if is_pinch { "<{unit.format(Integer.from_int(1))}" } else { unit.format(steps) }
+  prove unit.gives(text, stored)
+  text
 }
 
 // Returns the quantity as a count of the unit's last digit, so 1.25 lb is 125.
 fn Unit.convert(self, stored: Number) -> Integer {
-  // The result is within half a step of the exact quantity, which is top / bottom.
-  spec top = @exactly(stored.numerator.value(), stored.denominator.value()).0
-  spec bottom = @exactly(stored.numerator.value(), stored.denominator.value()).1
-  claim -bottom <= 2 * (result.value() * bottom - top * @steps_per_unit()) <= bottom
+  claim @is_nearest(result.value(), stored)
 
   divisor = stored.denominator.mul_int(@per)
   exact = stored.numerator.mul_int(@times).add(divisor.mul_int(@plus))
@@ -75,32 +74,128 @@ fn Unit.convert(self, stored: Number) -> Integer {
     else panic("a denominator is positive")
 }
 
-// The stored value n / d in this unit, as a fraction. It's written from the units' definitions, and
-// doesn't use the table's ratios, so that a slip in either is caught.
+// The count of steps is within half a step of the exact quantity.
+spec fn Unit.is_nearest(self, steps: Int, stored: Number) -> Bool {
+  opaque
+  (top, bottom) = @exactly(stored.numerator.value(), stored.denominator.value())
+  -bottom <= 2 * (steps * bottom - top * 10.power(@places)) <= bottom
+}
+
+// The stored value n / d in the unit that's printed, as a fraction. It's written from the units'
+// definitions, and doesn't use the table's ratios, so that a slip in either is caught.
 spec fn Unit.exactly(self, n: Int, d: Int) -> (Int, Int) {
   micrograms_per_pound = 453_592_370
   cubic_micrometers_per_gallon = 231 * 25_400 * 25_400 * 25_400
   micrograms = n * 1_000_000_000
   cubic_micrometers = n * 1_000_000_000_000_000
-  match self {
-    :kilogram | :liter | :celsius | :minute | :percent | :lovibond | :srm | :plain => (n, d)
-    :gram | :milliliter => (1000 * n, d)
-    :pound => (micrograms, d * micrograms_per_pound)
-    :ounce => (16 * micrograms, d * micrograms_per_pound)
-    :gallon => (cubic_micrometers, d * cubic_micrometers_per_gallon)
-    :quart => (4 * cubic_micrometers, d * cubic_micrometers_per_gallon)
-    :fluid_ounce => (128 * cubic_micrometers, d * cubic_micrometers_per_gallon)
-    :fahrenheit => (180 * n + 32 * 100 * d, 100 * d)
-    :day => (n, 24 * 60 * d)
+  match @suffix {
+    " g" | " mL" => (1000 * n, d)
+    " lb" => (micrograms, d * micrograms_per_pound)
+    " oz" => (16 * micrograms, d * micrograms_per_pound)
+    " gal" => (cubic_micrometers, d * cubic_micrometers_per_gallon)
+    " qt" => (4 * cubic_micrometers, d * cubic_micrometers_per_gallon)
+    " fl oz" => (128 * cubic_micrometers, d * cubic_micrometers_per_gallon)
+    " °F" => (180 * n + 32 * 100 * d, 100 * d)
+    " d" => (n, 24 * 60 * d)
+    else => (n, d)  // `is_for` lists the others, which are the units that BeerXML stores.
   }
 }
 
 fn Unit.steps_per_unit(self) -> Int { [1, 10, 100, 1000][@places] }
 
 fn Unit.format(self, steps: Integer) -> Text {
-  sign = if steps.negative { "-" } else { "" }
-  digits = steps.magnitude.decimal().pad_start(@places + 1, '0')
-  point = digits.size - @places
-  text = "{sign}{digits[..point]}.{digits[point..]}{@suffix}"
+  claim @spells(result, steps.value())
+
+  numeral = with_point(steps, @places)
+  text = "{numeral}{@suffix}"
+  prove @spells_in_full(text, steps.value())
+  proof zeros_may_go(self, text, steps.value())
   if self is :minute | :day { text.without_trailing_zeros() } else { text }
+}
+
+fn with_point(steps: Integer, places: Places) -> Text {
+  claim is_numeral(result, steps.value(), places)
+
+  sign = if steps.negative { "-" } else { "" }
+  digits = steps.magnitude.decimal().pad_start(places + 1, '0')
+  point = digits.size - places
+  proof int_reads_back(steps.magnitude.value(), places + 1)
+  prove digits == zero_padded(steps.magnitude.value(), places + 1)
+  prove every c in digits.bytes { '0' <= c <= '9' }
+  prove parsed_int(sign.bytes + digits.bytes) == steps.value()
+  numeral = "{sign}{digits[..point]}.{digits[point..]}"
+  prove numeral.bytes.without(sign.size + point) == sign.bytes + digits.bytes
+  numeral
+}
+
+// The text has so many places after its point, and without the point it reads as `steps`.
+spec fn is_numeral(text: [u8], steps: Int, places: Int) -> Bool {
+  opaque
+  point = text.size - places - 1
+  text.get(point) == '.' and parsed_int(text.without(point)) == steps
+}
+
+spec fn Unit.spells(self, text: Str, steps: Int) -> Bool {
+  opaque
+  any full: Text {
+    @spells_in_full(full, steps) and (text == full or text == full.without_trailing_zeros())
+  }
+}
+
+spec fn Unit.spells_in_full(self, text: [u8], steps: Int) -> Bool {
+  opaque
+  text.ends_with(@suffix) and is_numeral(text[..text.size - @suffix.size], steps, @places)
+}
+
+// What BeerXML stores a number in.
+pub type StoredIn = kilograms | liters | celsius | minutes | percent | lovibond | srm | gravity
+
+// The text gives the stored number in one of the system's units for it, rounded to its last digit.
+// What rounds to zero may be given as less than one step.
+pub spec fn is_faithful(text: Str, stored: Number, stored_in: StoredIn, system: System) -> Bool {
+  opaque
+  any unit: Unit { unit.is_for(stored_in, system) and unit.gives(text, stored) }
+}
+
+spec fn Unit.gives(self, text: Str, stored: Number) -> Bool {
+  opaque
+  is_pinch = @is_nearest(0, stored) and text.strip_prefix("<") is some(step) and @spells(step, 1)
+  is_pinch or any steps: Integer {
+    @is_nearest(steps.value(), stored) and @spells(text, steps.value())
+  }
+}
+
+spec fn Unit.is_for(self, stored_in: StoredIn, system: System) -> Bool {
+  match (stored_in, system) {
+    (:kilograms, :metric) => @suffix is " kg" | " g"
+    (:kilograms, :us) => @suffix is " lb" | " oz"
+    (:liters, :metric) => @suffix is " L" | " mL"
+    (:liters, :us) => @suffix is " gal" | " qt" | " fl oz"
+    (:celsius, :metric) => @suffix == " °C"
+    (:celsius, :us) => @suffix == " °F"
+    (:minutes, _) => @suffix is " min" | " d"
+    (:percent, _) => @suffix == "%"
+    (:lovibond, _) => @suffix == " °L"
+    (:srm, _) => @suffix == " SRM"
+    (:gravity, _) => @suffix == ""
+  }
+}
+
+pub spec fn Measure.stored_in(self) -> StoredIn {
+  match self {
+    :large_weight | :small_weight => :kilograms
+    :large_volume | :mash_volume | :small_volume => :liters
+    :temperature => :celsius
+    :short_time | :long_time => :minutes
+    :share | :yield => :percent
+    :grain_color => :lovibond
+    :extract_color => :srm
+    :gravity => :gravity
+  }
+}
+
+proof fn zeros_may_go(unit: Unit, full: Text, steps: Int) {
+  require unit.spells_in_full(full, steps)
+  claim unit.spells(full, steps)
+  claim if full.without_trailing_zeros() returns short { unit.spells(short, steps) }
 }
