@@ -13,14 +13,33 @@ pub data Number { numerator: Integer, denominator: Integer }
 // Reads a decimal such as 12, -0.5 or 1.0E-4. Returns none for anything else, or for a number that
 // would have thousands of digits.
 pub fn Number.read(text: Str) -> Number? {
+  // It's never a default: the number is the written digits, times the written power of ten.
+  claim if result is some(number) {
+    decimal.split(text) is some(parts) and number.is_exactly(parts)
+  }
+
   written = try decimal.split(text)
   scale = written.scale()
   if scale.abs() > max_digits { return none }
   magnitude = try big.Nat.parse_decimal(written.digits())
   digits = Integer.from_sign_and_magnitude(written.is_negative, magnitude)
+  spec unsigned = value_of_digits(written.whole.bytes + written.fraction.bytes, 10)
+  prove digits.value() == if written.is_negative { -unsigned } else { unsigned }
+  prove scale == written.exponent - written.fraction.size
   Number {
     numerator: digits.mul(power_of_ten(max(scale, 0))),
     denominator: power_of_ten(max(-scale, 0)),
+  }
+}
+
+spec fn Number.is_exactly(self, written: decimal.Written) -> Bool {
+  magnitude = value_of_digits(written.whole.bytes + written.fraction.bytes, 10)
+  digits = if written.is_negative { -magnitude } else { magnitude }
+  exponent = written.exponent - written.fraction.size
+  if exponent >= 0 {
+    @numerator.value() == digits * 10.power(exponent) * @denominator.value()
+  } else {
+    @numerator.value() * 10.power(-exponent) == digits * @denominator.value()
   }
 }
 
@@ -29,4 +48,15 @@ pub fn Number.compare(self, other: Bound) -> Int {
   @numerator.mul_int(100).compare(@denominator.mul_int(other.units))
 }
 
-fn power_of_ten(exponent: Size) -> Integer { Integer.from_int(10).pow(exponent) }
+fn power_of_ten(exponent: Size) -> Integer {
+  claim result.value() == 10.power(exponent)
+
+  proof powers_agree(exponent)
+  Integer.from_int(10).pow(exponent)
+}
+
+proof fn powers_agree(exponent: Size) {
+  claim big.power(10, exponent) == 10.power(exponent)
+
+  if exponent > 0 { powers_agree(exponent - 1) }
+}

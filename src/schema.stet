@@ -1,7 +1,7 @@
 // What each field may hold. Fields that aren't listed here are ignored, as BeerXML asks.
 import ./number { Number }
 import ./records { Kind, Record, Value }
-import ./units { Measure }
+import ./units { Measure, StoredIn }
 
 pub type Format = text | choice(List<Text>) | quantity(Measure) | records
 
@@ -48,11 +48,37 @@ pub fn is_field(tag: Str) -> Bool { Kind.all.any(kind => format_of(kind, tag) is
 
 // Like `format_of`, but allows for the fields whose measure depends on another field of the record.
 pub fn format_in(record: Record, tag: Str) -> Format? {
+  claim stored_in(record, tag)
+    == if result is some(:quantity(measure)) { measure.stored_in() } else { none }
+
   match (record.kind, tag) {
     (:yeast, "AMOUNT") if record.declares("AMOUNT_IS_WEIGHT", "TRUE") => :quantity(:small_weight)
     (:hop, "TIME") if record.declares("USE", "Dry Hop") => :quantity(:long_time)
     (:fermentable, "COLOR") if record.declares("TYPE", "Extract") => :quantity(:extract_color)
     else => format_of(record.kind, tag)
+  }
+}
+
+// What BeerXML stores a field in, or none if it isn't a number. It's written apart from
+// `format_of`, so that a slip there is caught.
+pub spec fn stored_in(record: Record, tag: Str) -> StoredIn? {
+  match (record.kind, tag) {
+    (:fermentable | :hop, "AMOUNT") => :kilograms
+    (:yeast, "AMOUNT") => if record.declares("AMOUNT_IS_WEIGHT", "TRUE") {
+      :kilograms
+    } else {
+      :liters
+    }
+    (:recipe, "BATCH_SIZE" | "BOIL_SIZE") | (:mash_step, "INFUSE_AMOUNT") => :liters
+    (:yeast, "MIN_TEMPERATURE" | "MAX_TEMPERATURE") => :celsius
+    (:mash, "GRAIN_TEMP" | "SPARGE_TEMP") | (:mash_step, "STEP_TEMP" | "END_TEMP") => :celsius
+    (:recipe, "BOIL_TIME") | (:hop, "TIME") | (:mash_step, "STEP_TIME" | "RAMP_TIME") => :minutes
+    (:recipe, "EFFICIENCY") | (:fermentable, "YIELD") | (:yeast, "ATTENUATION") => :percent
+    (:hop, "ALPHA" | "BETA" | "HSI") => :percent
+    (:hop, "HUMULENE" | "CARYOPHYLLENE" | "COHUMULONE" | "MYRCENE") => :percent
+    (:fermentable, "COLOR") => if record.declares("TYPE", "Extract") { :srm } else { :lovibond }
+    (:recipe, "OG" | "FG") => :gravity
+    else => none
   }
 }
 

@@ -104,6 +104,9 @@ pub fn render(accepted: Accepted, system: System) -> Text {
 
 // Returns a field as the brewer reads it, or none if the record doesn't have it.
 fn shown(record: Record, tag: Str, system: System) -> Text? {
+  claim (result is none) == (record.text(tag) is none)
+  claim if result is some(cell) { is_true_to(cell, record, tag, system) }
+
   text = try record.text(tag)
   match schema.format_in(record, tag) {
     some(:quantity(measure)) => {
@@ -116,6 +119,14 @@ fn shown(record: Record, tag: Str, system: System) -> Text? {
     some(:text) => unicode.words(text).join(" ")
     some(:records) | none => panic("{tag} isn't a value in the schema")
   }
+}
+
+// If the field is a quantity, the cell gives the number that's stored there.
+spec fn is_true_to(cell: Str, record: Record, tag: Str, system: System) -> Bool {
+  opaque
+  stored_in = schema.stored_in(record, tag) else return true
+  text = record.text(tag) else return false
+  Number.read(text) is some(stored) and units.is_faithful(cell, stored, stored_in, system)
 }
 
 // Returns a heading and a value for each of these fields that's given.
@@ -136,7 +147,7 @@ fn listing(recipe: Recipe, kind: Kind, all_columns: [Column], system: System) ->
   spec wanted = recipe.parts.filter(part => part.kind == kind)
   claim before unicode.format_table(rows, _) {
     rows.size == 1 + wanted.size and every at, record in wanted {
-      is_row_of(rows[at + 1], record, filled(all_columns, wanted))
+      is_row_of(rows[at + 1], record, filled(all_columns, wanted), system)
     }
   }
 
@@ -148,7 +159,7 @@ fn listing(recipe: Recipe, kind: Kind, all_columns: [Column], system: System) ->
   var rows: List<List<Text>> = [columns.map(((_, heading)) => Text(heading))]
   for at, record in records {
     invariant rows.size == 1 + at
-    invariant every done in 0..at { is_row_of(rows[done + 1], records[done], columns) }
+    invariant every done in 0..at { is_row_of(rows[done + 1], records[done], columns, system) }
 
     rows.push(row_of(record, columns, system))
   }
@@ -157,7 +168,7 @@ fn listing(recipe: Recipe, kind: Kind, all_columns: [Column], system: System) ->
 }
 
 fn row_of(record: Record, columns: [Column], system: System) -> List<Text> {
-  claim is_row_of(result, record, columns)
+  claim is_row_of(result, record, columns, system)
 
   columns.map(((tag, _)) => shown(record, tag, system) else "-")
 }
@@ -167,9 +178,15 @@ spec fn filled(columns: [Column], records: [Record]) -> [Column] {
 }
 
 // A missing value is a dash, and so never a zero.
-spec fn is_row_of(row: [Text], record: Record, columns: [Column]) -> Bool {
-  row.size == columns.size
-    and every at, column in columns { record.fields.has(column.0) or row[at] == "-" }
+spec fn is_row_of(row: [Text], record: Record, columns: [Column], system: System) -> Bool {
+  opaque
+  row.size == columns.size and every at, column in columns {
+    if record.text(column.0) is none {
+      row[at] == "-"
+    } else {
+      is_true_to(row[at], record, column.0, system)
+    }
+  }
 }
 
 fn alignment(kind: Kind, tag: Str) -> Align {
