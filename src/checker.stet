@@ -55,18 +55,16 @@ pub fn judge(take recipe: Recipe, further: [Requirement]) -> Verdict {
       and every part in given.parts { names_gaps(problems, part, rules) }
   }
 
-  // Nothing is rejected without cause.
-  claim if given.strays.is_empty()
-      and is_sound(given.header, rules)
-      and (every part in given.parts { is_sound(part, rules) }) {
-    result is :accepted(_)
-  }
+  // Nothing is rejected without cause, and nothing is accepted in spite of one.
+  claim (result is :accepted(_)) == is_acceptable(given, further)
 
   all = requirements.standard + further
   var problems = problems_of(recipe.header, all)
   for at, part in recipe.parts {
     invariant names_gaps(problems, recipe.header, all)
     invariant every done in recipe.parts[..at] { names_gaps(problems, done, all) }
+    invariant problems.is_empty()
+      == (is_sound(recipe.header, all) and every done in recipe.parts[..at] { is_sound(done, all) })
 
     problems.append(problems_of(part, all))
   }
@@ -79,6 +77,14 @@ pub fn judge(take recipe: Recipe, further: [Requirement]) -> Verdict {
 
 proof fn standard_is_enough(record: Record) {
   claim if is_complete(record, requirements.standard) { can_be_brewed(record) }
+}
+
+pub spec fn is_acceptable(recipe: Recipe, further: [Requirement]) -> Bool {
+  opaque
+  rules = requirements.standard + further
+  recipe.strays.is_empty()
+    and is_sound(recipe.header, rules)
+    and every part in recipe.parts { is_sound(part, rules) }
 }
 
 spec fn is_complete(record: Record, rules: [Requirement]) -> Bool {

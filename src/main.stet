@@ -28,6 +28,9 @@ fn complain(file_name: Str, line: Int, message: Str) {
 }
 
 fn main() -> u8 {
+  // A check with any complaint never exits with 0.
+  claim every report.on_file returned checked { checked.complaints.is_empty() or result != 0 }
+
   options = cli.read<Options>("beercheck") catch e { return cli.report(e) }
   var further = List<Requirement>()
   for file in options.further {

@@ -42,6 +42,9 @@ pub fn Record.text(self, tag: Str) -> Str? {
 
 // Returns whether a field holds this choice. Programs differ on case, as in "Dry hop".
 pub fn Record.declares(self, tag: Str, choice: Str) -> Bool {
+  claim result
+    == (@fields.get(tag) is some(:text(given)) and given.lower_ascii() == choice.lower_ascii())
+
   @text(tag) is some(text) and text.equals_no_case_ascii(choice)
 }
 

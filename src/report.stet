@@ -1,7 +1,7 @@
 // Works out all that the command has to say about a file.
-import ./checker { Problem }
+import ./checker { Problem, is_acceptable }
 import ./encoding
-import ./records
+import ./records { Document }
 import ./requirements { Requirement }
 import ./sheet
 import ./units { System }
@@ -21,9 +21,24 @@ pub fn on_file(contents: [u8], further: [Requirement], system: System) -> Report
     return refusal(root.line, "<{root.name}> holds no BeerXML recipe")
   }
 
+  on_document(document, further, system)
+}
+
+fn on_document(document: Document, further: [Requirement], system: System) -> Report {
+  claim result.sheets.size == document.recipes.count(recipe => is_acceptable(recipe, further))
+
+  // The check passes just when nothing is outside a recipe, and every recipe has its sheet.
+  claim result.complaints.is_empty()
+    == (document.strays.is_empty() and result.sheets.size == document.recipes.size)
+
   var report = Report {}
   report.add_problems(document.strays.map(checker.stray_problem))
-  for recipe in document.recipes {
+  for at, recipe in document.recipes {
+    invariant report.sheets.size
+      == document.recipes[..at].count(done => is_acceptable(done, further))
+    invariant report.complaints.is_empty()
+      == (document.strays.is_empty() and report.sheets.size == at)
+
     match checker.judge(recipe, further) {
       :accepted(accepted) => report.sheets.push(sheet.render(accepted, system))
       :rejected(problems) => {
@@ -39,6 +54,8 @@ pub fn on_file(contents: [u8], further: [Requirement], system: System) -> Report
 }
 
 fn Report.add_problems(edit self, problems: [Problem]) {
+  claim @complaints.size == old @complaints.size + problems.size
+
   for problem in problems {
     @complaints.push(Complaint { line: problem.line, message: problem.message() })
   }

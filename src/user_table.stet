@@ -24,6 +24,11 @@ pub fn parse(contents: [u8]) -> List<Requirement> {
 }
 
 fn parse_rows(text: Str) -> List<Requirement> {
+  // No row is skipped: each one below the header gives a requirement, or the table is refused.
+  claim if succeeds {
+    result.size + 1 == csv.table_of(csv.without_bom(text, true), ',').size
+  }
+
   var rows = csv.named_reader(text, ',')
   if rows.names.map(name => name.trim().lower_ascii()) != ["record", "type", "field"] {
     fail Mistake { line: 1, message: "the first row has to be record,type,field" }
