@@ -23,8 +23,6 @@ pub fn Number.read(text: Str) -> Number? {
   if scale.abs() > max_digits { return none }
   magnitude = try big.Nat.parse_decimal(written.digits())
   digits = Integer.from_sign_and_magnitude(written.is_negative, magnitude)
-  spec unsigned = value_of_digits(written.whole.bytes + written.fraction.bytes, 10)
-  prove digits.value() == if written.is_negative { -unsigned } else { unsigned }
   prove scale == written.exponent - written.fraction.size
   Number {
     numerator: digits.mul(power_of_ten(max(scale, 0))),

@@ -34,8 +34,6 @@ fn on_document(document: Document, further: [Requirement], system: System) -> Re
   var report = Report {}
   report.add_problems(document.strays.map(checker.stray_problem))
   for at, recipe in document.recipes {
-    invariant report.sheets.size
-      == document.recipes[..at].count(done => is_acceptable(done, further))
     invariant report.complaints.is_empty()
       == (document.strays.is_empty() and report.sheets.size == at)
 

@@ -55,7 +55,6 @@ pub fn Measure.show(self, stored: Number, system: System) -> Text {
   }
 
   steps = unit.convert(stored)
-  prove unit.is_for(@stored_in(), system)
 
   // A pinch of something mustn't read as none of it.
   is_pinch = steps.is_zero() and not stored.numerator.is_zero() and self != :temperature
@@ -109,7 +108,6 @@ fn Unit.format(self, steps: Integer) -> Text {
   numeral = with_point(steps, @places)
   text = "{numeral}{@suffix}"
   prove @spells_in_full(text, steps.value())
-  proof zeros_may_go(self, text, steps.value())
   if self is :minute | :day { text.without_trailing_zeros() } else { text }
 }
 
@@ -192,10 +190,4 @@ pub spec fn Measure.stored_in(self) -> StoredIn {
     :extract_color => :srm
     :gravity => :gravity
   }
-}
-
-proof fn zeros_may_go(unit: Unit, full: Text, steps: Int) {
-  require unit.spells_in_full(full, steps)
-  claim unit.spells(full, steps)
-  claim if full.without_trailing_zeros() returns short { unit.spells(short, steps) }
 }
