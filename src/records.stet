@@ -84,7 +84,7 @@ pub fn read_document(root: Element) -> Document {
       tag = child.name.upper_ascii()
       if tag == "RECIPE" {
         document.recipes.push(read_recipe(child, document.recipes.size + 1))
-      } else if is_stray(child, tag, "RECIPES") {
+      } else if is_stray(child, kind_of(child), tag, "RECIPES") {
         document.strays.push(Stray { tag, line: child.line, parent: "RECIPES" })
       }
     }
@@ -126,10 +126,11 @@ fn Recipe.collect(edit self, parent: Element, path: Str, edit counts: Map<Kind, 
 
     spec before_child = items_of(@parts)
     tag = child.name.upper_ascii()
-    if kind_of(child) is some(known) and known.parent == path {
+    kind = kind_of(child)
+    if kind is some(known) and known.parent == path {
       counts.increment(known)
       @parts.push(read_record(child, known, counts[known]))
-    } else if is_stray(child, tag, parent_tag) {
+    } else if is_stray(child, kind, tag, parent_tag) {
       @strays.push(Stray { tag, line: child.line, parent: parent_tag })
       continue
     }
@@ -152,8 +153,8 @@ fn Recipe.collect(edit self, parent: Element, path: Str, edit counts: Map<Kind, 
 }
 
 // Returns whether an element that isn't one of its parent's records has to be reported.
-fn is_stray(element: Element, tag: Str, parent_tag: Str) -> Bool {
-  kind_of(element) is not none or match parent_tag {
+fn is_stray(element: Element, kind: Kind?, tag: Str, parent_tag: Str) -> Bool {
+  kind is not none or match parent_tag {
     "RECIPES" | "FERMENTABLES" | "HOPS" | "YEASTS" | "MASH_STEPS" => {
       not element.children.is_empty() or (schema.is_field(tag) and element.has_text())
     }
