@@ -31,7 +31,9 @@
 - A record that's out of place, such as a HOP outside HOPS, rejects its recipe, and so does an unknown
   record inside a list, or a known field that stands directly in one and isn't blank.
 - So does an AMOUNT, ALPHA, STEP_TEMP, STEP_TIME or INFUSE_AMOUNT directly in a RECIPE or a MASH.
-- A record outside any recipe, even an empty HOP, is reported and gives exit code 1, as does a known field.
+- A record outside any recipe, even an empty HOP, is reported and gives exit code 1. So does a known
+  field there, unless it's blank.
+- Bare text beside a list's records or a record's fields is ignored.
 - A MASH or a STYLE whose fields are all blank counts as absent. A mash may have no steps.
 - Yeast is a volume unless AMOUNT_IS_WEIGHT is TRUE, as BeerXML says.
 - US units are pounds for fermentables, ounces for hops, gallons for the batch, quarts for mash water,

@@ -53,15 +53,23 @@ DECOCTION_AMT, though a table can require that they're there. Nothing is estimat
 
 ## What's proved, and what's tested
 
-Proved, for the records that were found in the file:
-- In an accepted recipe, every record has each field that the built-in requirements and your parsed
-  table ask of its type. A separate claim says that each hop has a name, an alpha, an amount,
-  a use and a time, each mash step a name, a type, a temperature and a time, and each infusion its water.
-- A rejection lists every missing field, with its record.
-- A recipe is accepted if nothing is missing or misplaced, and the check of values objects to none.
-- A number that's converted to a unit is within half a last digit of the exact answer, by the legal
-  definitions of the pound and the gallon.
+The proofs begin at the tree of elements that the XML reader returns, and are about runs that don't
+crash. An *item* is a grain, a hop, a yeast or a mash step.
 
-Only tested: reading the XML, its numbers and your table; finding the records, and matching their
-declared types; which values are allowed; choosing each field's unit; and the text of the printed recipe
-and the messages, including that a missing value never appears as zero.
+| Proved | Where the proof stops, and only tests go on |
+|-|-|
+| Every item anywhere inside a RECIPE is found, once and in order, with just its fields that aren't blank, or else the recipe is rejected. | What counts as blank. That a well-placed item isn't called misplaced. Finding the MASH and the STYLE. |
+| A recipe is rejected if an item's name, type, amount, alpha, use, time or step temperature stands directly in a list, such as MASH_STEPS. | Other loose fields, and unknown records in a list. |
+| In an accepted recipe, every record has each field that the built-in requirements and your parsed table ask of its type, in any letter case. Separately, each hop has a name, an alpha, an amount, a use and a time, each step a name, a type, a temperature and a time, and each infusion its water. | That the rest of the built-in requirements match the table above. |
+| A table that isn't refused gives as many requirements as it has rows below its header. | What each row means, and joining several tables. |
+| A rejection lists every missing field, with its record. | Naming the record, and printing that list. |
+| A recipe is accepted exactly when nothing is missing or misplaced, and the check of values objects to none. | Which values that check allows. |
+| There's a sheet for each accepted recipe. After a rejected one, or a record outside any recipe, the exit code isn't 0. | Printing the sheets, and which code it is. |
+| A table of items has a row for each one of its kind, in order, with a dash for a missing value. | Which tables, columns and summary lines a sheet has, and laying them out. |
+| A quantity's text is the file's number to within half a last digit, by the legal pound and gallon, with the label of a unit that suits its field and your system. What rounds to zero may instead be given as, say, `<0.01 oz`. | Splitting a number into its sign, digits and exponent. Reading `--units`. The choice among suitable units, such as pounds or ounces, the count of places, ties, and when `<` is used. |
+
+Decoding the file and reading its XML are only tested. The tests also compare whole sheets and
+rejections with a separate model (src/model.tests), on made-up recipes and tables.
+
+Checked at run time: a number or a choice that's about to be printed can be read. If a bug let a bad
+one through, the command would stop rather than print a zero.
