@@ -72,6 +72,17 @@ test "ingredients that have lost their own tags are rejected" with scenarios {
   })
 }
 
+test "mash steps are rejected if their tags and their list's are misspelled" with scenarios {
+  input = pale_ale_without(["INFUSE_AMOUNT"]).replace("MASH_STEP", "MASHSTEP")
+  with_tool(() => {
+    expect run_command("-", input: input) == rejection([
+      "-:71: <MASHSTEP> looks like a mash step, but isn't a <MASH_STEP>",
+      "-:79: <MASHSTEP> looks like a mash step, but isn't a <MASH_STEP>",
+      `-:3: recipe 1 "Towpath Pale Ale" is rejected: 2 problems`,
+    ])
+  })
+}
+
 test "the user's tables add required fields" with scenarios {
   with_tool(() => {
     scenarios.write_file("met.csv", "record,type,field\nMASH_STEP,Temperature,RAMP_TIME\n")
