@@ -139,7 +139,7 @@ fn DraftRecipe.add_several(edit self, kind: Str, edit rng: Rng) {
   }
 }
 
-fn complete_record(kind: Str, edit rng: Rng) -> Draft {
+pub fn complete_record(kind: Str, edit rng: Rng) -> Draft {
   var draft = Draft { kind, values: Map() }
   for field in fields_of(kind) {
     if draft.needs(field) or rng.below(2) == 0 {
@@ -217,7 +217,7 @@ fn DraftRecipe.list_xml(self, kind: Str) -> Text {
   "<{kind}S>{@all(kind).map(part => part.xml("")).join("")}</{kind}S>"
 }
 
-fn Draft.xml(self, inner: Str) -> Text {
+pub fn Draft.xml(self, inner: Str) -> Text {
   fields = @values.map((tag, value) => "<{tag}>{value}</{tag}>")
   "\n<{@kind}>{fields.join("")}{inner}</{@kind}>"
 }

@@ -2,6 +2,7 @@
 import random
 import ./drafts
 import ./model
+import ./samples { fields, recipe_xml }
 import ./user_table
 
 fn single_spaced(text: Str) -> List<Text> {
@@ -66,4 +67,41 @@ test "a bad value in any field rejects its recipe, and is named" (seed: u64) {
     expect found.sheets == [] and found.complaints.size == 2
     expect found.complaints[0].message.contains(": {field.tag} ")
   }
+}
+
+test "no item is dropped because its tag is wrong, even if it lacks a field" (seed: u64) {
+  var rng = random.new(seed)
+  kind = ["FERMENTABLE", "HOP", "YEAST", "MASH_STEP"][rng.below(4)]
+  var item = drafts.complete_record(kind, edit rng)
+  item.kind = ["{kind}X", "{kind}S_LIST", "beer:{kind}"][rng.below(3)]
+
+  // With neither its tag nor its type, a step could be a fermentation's.
+  lost = rng.choice(item.values.keys()) else panic("an item has fields")
+  if kind != "MASH_STEP" or lost != "TYPE" { _ = item.values.swap_remove(lost) }
+
+  text = item.xml("")
+  places = [
+    text,
+    "<{kind}S>{text}</{kind}S>",
+    "<LIST>{text}</LIST>",
+    "<MISCS><A>{text}</A></MISCS>",
+    "<HOPS><HOP>{fields(samples.hop)}{text}</HOP></HOPS>",
+    "<MASH>{fields("NAME=Single,VERSION=1,GRAIN_TEMP=20")}<STEPS>{text}</STEPS></MASH>",
+  ]
+  for body in places {
+    found = on_file(recipe_xml(body), [], :metric)
+    expect found.sheets == [] and found.complaints.size == 2
+    expect found.complaints[0].message.starts_with("<{item.kind.upper_ascii()}> ")
+  }
+}
+
+test "other records, and a program's own additions, aren't taken for items" {
+  (tag, list) = each(
+    ("MISC", "NAME=Irish moss,VERSION=1,TYPE=Fining,USE=Boil,TIME=15,AMOUNT=0.01"),
+    ("WATER", "NAME=Burton,VERSION=1,AMOUNT=20,CALCIUM=295"),
+    ("SALT", "NAME=Gypsum,VERSION=1,TYPE=CaSO4,AMOUNT=0.004,AMOUNT_IS_WEIGHT=TRUE"),
+    ("FERMENTATION_STEP", "NAME=Primary,VERSION=1,TYPE=Primary,STEP_TEMP=18,STEP_TIME=14"),
+    ("AWARD", "NAME=Gold,TYPE=Ale"),
+  )
+  expect on_file(recipe_xml(samples.listed(tag, list)), [], :metric).complaints == []
 }
