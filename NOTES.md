@@ -7,9 +7,10 @@
 - **Is an infusion of 0 liters complete?** It's accepted and printed as 0, since the file says so.
 - **How strict should the other records be?** They need what BeerXML 1.0 requires of them, except that
   a recipe may lack a BREWER, a STYLE or a list of ingredients, as traded files often do.
-- **Is a misspelled list an unknown tag?** If a list and its records are both misspelled, as in
-  `<HOPPS><HOPP>`, they look like a program's own addition. They're ignored, and the recipe is printed
-  without them.
+- **Is an unknown element a misspelled item, or a program's own addition?** It rejects the recipe if it
+  holds three of an item's numbers, or one of an item's types (a USE of Boil, say) and another type or
+  number. MISC is exempt. With less than that, as in `<STEPS><STEP>` with only a temperature and a time,
+  it's ignored. To reject every unknown record would be safer, but would refuse valid files.
 - BeerXML's own text wasn't at hand, so its fields were written from memory, in src/schema.stet.
 
 ## Rules that must always hold

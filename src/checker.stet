@@ -1,5 +1,5 @@
 // Decides whether a recipe is accepted, and says what's wrong with one that isn't.
-import ./records { Recipe, Record, Stray }
+import ./records { Kind, Recipe, Record, Stray }
 import ./requirements { Requirement, satisfies }
 import ./schema
 
@@ -36,6 +36,7 @@ pub type Fault =
   | missing(Requirement)
   | invalid(tag: Text, objection: Text)
   | misplaced(parent: Text)
+  | misspelled(Kind)
 
 // `further` has the user's requirements, which add to the standard ones.
 pub fn judge(take recipe: Recipe, further: [Requirement]) -> Verdict {
@@ -109,7 +110,13 @@ spec fn names(problem: Problem, record: Record, tag: Str) -> Bool {
 }
 
 pub fn stray_problem(stray: Stray) -> Problem {
-  Problem { line: stray.line, subject: "<{stray.tag}>", fault: :misplaced(stray.parent) }
+  fault: Fault = if stray.resembles is some(kind) {
+    :misspelled(kind)
+  } else {
+    :misplaced(stray.parent)
+  }
+
+  Problem { line: stray.line, subject: "<{stray.tag}>", fault }
 }
 
 fn problems_of(record: Record, all: [Requirement]) -> List<Problem> {
@@ -142,5 +149,6 @@ pub fn Problem.message(self) -> Text {
     }
     :invalid(tag, objection) => "{@subject}: {tag} {objection}"
     :misplaced(parent) => "{@subject} doesn't belong inside <{parent}>"
+    :misspelled(kind) => "{@subject} looks like a {kind.noun}, but isn't a <{kind.tag}>"
   }
 }

@@ -25,8 +25,9 @@ pub type Value = text(Text) | nested | conflicting
 pub data Record { kind: Kind, position: Int, line: Int, fields: Map<Text, Value> }
 
 // An element that looks like a record or a record's field, but is where BeerXML has no such thing.
-// To skip it could drop an ingredient, or let an incomplete one through.
-pub data Stray { tag: Text, line: Int, parent: Text }
+// To skip it could drop an ingredient, or let an incomplete one through. `resembles` is the kind
+// of item that it seems to be, if its tag says otherwise.
+pub data Stray { tag: Text, line: Int, parent: Text, resembles: Kind? = none }
 
 pub data Recipe { header: Record, parts: List<Record> = [], strays: List<Stray> = [] }
 
@@ -130,6 +131,9 @@ fn Recipe.collect(edit self, parent: Element, path: Str, edit counts: Map<Kind, 
     if kind is some(known) and known.parent == path {
       counts.increment(known)
       @parts.push(read_record(child, known, counts[known]))
+    } else if kind is none and resemblance(child, tag) is some(resembles) {
+      @strays.push(Stray { tag, line: child.line, parent: parent_tag, resembles })
+      continue
     } else if is_stray(child, kind, tag, parent_tag) {
       @strays.push(Stray { tag, line: child.line, parent: parent_tag })
       continue
@@ -165,6 +169,32 @@ fn is_stray(element: Element, kind: Kind?, tag: Str, parent_tag: Str) -> Bool {
     }
     else => false
   }
+}
+
+// BeerXML lets programs add elements, so a misspelled item can only be told by what it holds.
+fn resemblance(element: Element, tag: Str) -> Kind? {
+  // A MISC is much like a hop, and a list's loose fields are reported one by one.
+  is_known = tag is "MISC" | "FERMENTABLES" | "HOPS" | "YEASTS" | "MASH_STEPS"
+  if is_known or element.children.is_empty() { return none }
+  [Kind.fermentable, :hop, :yeast, :mash_step].first_where(kind => looks_like(element, kind))
+}
+
+// It takes three of an item's numbers, or a type that it could declare and one more type or number.
+fn looks_like(element: Element, kind: Kind) -> Bool {
+  var types = Set<Text>(), numbers = Set<Text>()
+  for child in element.children {
+    tag = child.name.upper_ascii()
+    text = unicode.trim(child.text)
+    match schema.format_of(kind, tag) {
+      some(:quantity(_)) if not text.is_empty() => numbers.add(tag)
+      some(:choice(choices)) if schema.type_tags.has(tag) => {
+        if choices.any(choice => choice.equals_no_case_ascii(text)) { types.add(tag) }
+      }
+      else => {}
+    }
+  }
+
+  types.size + numbers.size >= if types.is_empty() { 3 } else { 2 }
 }
 
 // A blank MASH says that there's no mash, but an empty <HOP/> is a hop that lacks everything.

@@ -5,6 +5,9 @@ import ./units { Measure, StoredIn }
 
 pub type Format = text | choice(List<Text>) | quantity(Measure) | records
 
+// The fields by which a record can declare its type.
+pub const type_tags: [Str] = ["USE", "TYPE", "FORM"]
+
 pub table format_of(kind: Kind, tag: Str) -> Format? {
   _            | "NAME" or "VERSION" or "NOTES"         => :text
   :recipe      | "TYPE"                                 => :choice(["Extract", "Partial Mash", "All Grain"])

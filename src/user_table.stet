@@ -13,9 +13,6 @@ import ./xml
 
 pub data Mistake { line: Int, message: Text }
 
-// The fields by which a record can declare its type.
-const type_tags: [Str] = ["USE", "TYPE", "FORM"]
-
 pub fn parse(contents: [u8]) -> List<Requirement> {
   text = encoding.decode(contents) else fail Mistake { line: 1, message: "this isn't UTF-8 text" }
   parse_rows(text) catch csv.ParseError(e) {
@@ -78,7 +75,7 @@ fn parse_type(kind: Kind, name: Str, line: Int) -> Type? {
 
 fn types_of(kind: Kind) -> List<Type> {
   var types = List<Type>()
-  for tag in type_tags {
+  for tag in schema.type_tags {
     if schema.format_of(kind, tag) is some(:choice(choices)) {
       types.append(choices.map(choice => Type { tag, choice }))
     }
