@@ -105,3 +105,22 @@ test "other records, and a program's own additions, aren't taken for items" {
   )
   expect on_file(recipe_xml(samples.listed(tag, list)), [], :metric).complaints == []
 }
+
+// How many bytes are printed about a file.
+fn printed_size(file: Str) -> Int {
+  found = on_file(file, [], :metric)
+  found.sheets.sum(text => text.size) + found.complaints.sum(each => each.message.size)
+}
+
+test "one long name isn't paid for again by every hop" {
+  long = "X".repeat(10_000)
+  hops = [samples.changed(samples.hop, "NAME", long)] + List.filled(100, Text(samples.hop))
+  file = recipe_xml("<HOPS>{hops.map(hop => "<HOP>{fields(hop)}</HOP>").join("")}</HOPS>")
+  expect printed_size(file) < file.size
+}
+
+test "one long tag isn't repeated in every complaint" {
+  long = "X".repeat(10_000)
+  file = recipe_xml("<{long}>{"<HOP/>".repeat(100)}</{long}>")
+  expect printed_size(file) < file.size
+}

@@ -44,6 +44,16 @@ expect_exit 1 "$PROGRAM" incomplete.xml
 expect_count err 'TIME is missing' 50000
 [ ! -s out ]
 
+# A long tag isn't copied for each element inside it. This takes well under a second.
+tag=$(head -c 4000000 /dev/zero | tr '\0' X)
+{
+  write_recipe 0 '' | sed '$d'
+  echo "</HOPS><$tag>"
+  awk 'BEGIN { for (i = 0; i < 300000; i++) print "<A><B/></A>" }'
+  echo "</$tag></RECIPE></RECIPES>"
+} > long-tag.xml
+expect_exit 0 timeout 20 "$PROGRAM" long-tag.xml
+
 # A recipe that couldn't be written doesn't count as printed.
 if [ -c /dev/full ]; then
   expect_exit 3 sh -c '"$PROGRAM" complete.xml > /dev/full'
