@@ -124,3 +124,23 @@ test "one long tag isn't repeated in every complaint" {
   file = recipe_xml("<{long}>{"<HOP/>".repeat(100)}</{long}>")
   expect printed_size(file) < file.size
 }
+
+test "a long value or tag costs a few times its size, however many records there are" (seed: u64) {
+  var rng = random.new(seed)
+  kind = ["FERMENTABLE", "HOP", "YEAST", "MASH_STEP"][rng.below(4)]
+  header = drafts.complete_record("RECIPE", edit rng)
+  mash = drafts.complete_record("MASH", edit rng)
+  items = List.filled(30, drafts.complete_record(kind, edit rng))
+  var recipe = drafts.DraftRecipe { header, parts: items + [mash] }
+  file = drafts.file_of([recipe])
+  long = "1".repeat(2000)
+  limit = file.size + 3 * long.size
+
+  tag = ["RECIPES", "RECIPE", "MASH", "{kind}S"][rng.below(4)]
+  expect printed_size(file.replace("{tag}>", "{tag}{long}>")) < limit
+
+  edit record = if rng.below(4) == 0 { recipe.header } else { recipe.parts[rng.below(31)] }
+  field = rng.choice(drafts.fields_of(record.kind)) else panic("a record has fields")
+  record.values[field.tag] = long
+  expect printed_size(drafts.file_of([recipe])) < limit
+}
