@@ -46,4 +46,5 @@
 - A file is UTF-8, UTF-16 with a byte-order mark, or declared as ISO-8859-1 or Windows-1252. If it's
   valid UTF-8, it's read as that whatever it declares.
 - To protect memory, a DOCTYPE with its own declarations, nesting beyond 256 levels and a number with
-  more than about 5,000 digits are refused.
+  more than about 5,000 digits are refused. For the same reason, a table with a cell of over 200 bytes
+  isn't lined up, and a complaint gives only the first 60 bytes of the tag around a misplaced record.

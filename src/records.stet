@@ -132,16 +132,16 @@ fn Recipe.collect(edit self, parent: Element, path: Str, edit counts: Map<Kind, 
       counts.increment(known)
       @parts.push(read_record(child, known, counts[known]))
     } else if kind is none and resemblance(child, tag) is some(resembles) {
-      @strays.push(Stray { tag, line: child.line, parent: parent_tag, resembles })
+      @strays.push(Stray { tag, line: child.line, parent: abridged(parent_tag), resembles })
       continue
     } else if is_stray(child, kind, tag, parent_tag) {
-      @strays.push(Stray { tag, line: child.line, parent: parent_tag })
+      @strays.push(Stray { tag, line: child.line, parent: abridged(parent_tag) })
       continue
     }
 
     spec with_child = items_of(@parts)
     prove adds(before_child, with_child, as_item(child))
-    if not child.children.is_empty() { @collect(child, "{path}/{tag}", edit counts) }
+    if not child.children.is_empty() { @collect(child, path_below(path, tag), edit counts) }
     proof adds_nothing(with_child)
     prove if @strays.is_empty() { adds(with_child, items_of(@parts), items_below(child)) }
     proof adds_both(before_child, with_child, items_of(@parts), as_item(child), items_below(child))
@@ -154,6 +154,22 @@ fn Recipe.collect(edit self, parent: Element, path: Str, edit counts: Map<Kind, 
     )
     proof one_more_child(parent.children, at)
   }
+}
+
+// A path that leads to no kind of record is left empty, so that a file can't make it grow.
+fn path_below(path: Str, tag: Str) -> Text {
+  below = "{path}/{tag}"
+  if Kind.all.any(kind => kind.parent is some(parent) and parent.starts_with(below)) {
+    below
+  } else {
+    ""
+  }
+}
+
+// Each stray repeats its parent's tag, so a very long one is cut short.
+fn abridged(tag: Str) -> Text {
+  start = tag.first_bytes(60)
+  if start == tag { tag } else { "{start}…" }
 }
 
 // Returns whether an element that isn't one of its parent's records has to be reported.

@@ -9,6 +9,7 @@ import ./schema
 import ./units { System }
 
 const notes_width = 76.0
+const max_aligned_bytes = 200
 
 // A field and its heading.
 type Column = (Str, Str)
@@ -145,13 +146,13 @@ fn facts(records: [Record], columns: [Column], system: System) -> List<List<Text
 fn listing(recipe: Recipe, kind: Kind, all_columns: [Column], system: System) -> Text {
   // What's laid out has a row for each of the recipe's records of this kind, in order.
   spec wanted = recipe.parts.filter(part => part.kind == kind)
-  claim before unicode.format_table(rows, _) {
+  claim before lay_out(rows, _) {
     rows.size == 1 + wanted.size and every at, record in wanted {
       is_row_of(rows[at + 1], record, filled(all_columns, wanted), system)
     }
   }
 
-  claim wanted.is_empty() or any unicode.format_table returned table { result == table }
+  claim wanted.is_empty() or any lay_out returned table { result == table }
 
   records = recipe.parts_of(kind)
   if records.is_empty() { return "" }
@@ -164,7 +165,16 @@ fn listing(recipe: Recipe, kind: Kind, all_columns: [Column], system: System) ->
     rows.push(row_of(record, columns, system))
   }
 
-  unicode.format_table(rows, columns.map(((tag, _)) => alignment(kind, tag)))
+  lay_out(rows, columns.map(((tag, _)) => alignment(kind, tag)))
+}
+
+// A table with a very long cell isn't lined up, since every row would be padded to its width.
+fn lay_out(rows: [List<Text>], alignments: [Align]) -> Text {
+  if rows.all(row => row.all(cell => cell.size <= max_aligned_bytes)) {
+    unicode.format_table(rows, alignments)
+  } else {
+    rows.map(row => unicode.format_table([row], [])).join("")
+  }
 }
 
 fn row_of(record: Record, columns: [Column], system: System) -> List<Text> {

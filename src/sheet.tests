@@ -79,3 +79,13 @@ test "a file's text can't control the terminal" {
   text = sheet(body, header: changed(samples.header, "NAME", evil))
   expect text.chars.all(c => c == '\n' or not c.is_unsafe_to_print())
 }
+
+test "a table with a very long cell isn't lined up, but loses nothing" {
+  long = "x".repeat(201)
+  hops = [changed(samples.hop, "NAME", long), samples.hop].map(hop => "<HOP>{fields(hop)}</HOP>")
+  expect sheet("<HOPS>{hops.join("")}</HOPS>").lines().last_items(3) == [
+    "  Name  Amount  Use  Time  Alpha",
+    "  {long}  50.0 g  Boil  60 min  3.5%",
+    "  Saaz  50.0 g  Boil  60 min  3.5%",
+  ]
+}
