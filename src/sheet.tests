@@ -73,6 +73,11 @@ test "notes are wrapped, and what's left out is named" {
     == "Notes| {" word".repeat(15)}|  word||  Enjoy.||In the file, but not checked or shown: water profiles."
 }
 
+test "a fermentation schedule is named even if it has no PRIMARY_AGE" {
+  expect sheet(fields("PRIMARY_TEMP=18,SECONDARY_AGE=14,PRIMING_SUGAR_NAME=Honey")).lines().last()
+    == "In the file, but not checked or shown: fermentation schedule, carbonation."
+}
+
 test "a file's text can't control the terminal" {
   evil = "a&#27;[2J&#x202e;b"
   body = listed("HOP", changed(samples.hop, "NAME", evil)) + "<NOTES>{evil}</NOTES>"
