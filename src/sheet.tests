@@ -78,6 +78,23 @@ test "a fermentation schedule is named even if it has no PRIMARY_AGE" {
     == "In the file, but not checked or shown: fermentation schedule, carbonation."
 }
 
+test "any one field of a part that's left out gets that part named" {
+  (name, tags) = each(
+    ("equipment", "EQUIPMENT"),
+    ("water profiles", "WATERS"),
+    ("miscellaneous ingredients", "MISCS"),
+    ("fermentation schedule", "FERMENTATION_STAGES PRIMARY_AGE SECONDARY_AGE TERTIARY_AGE AGE"),
+    ("fermentation schedule", "PRIMARY_TEMP SECONDARY_TEMP TERTIARY_TEMP AGE_TEMP"),
+    ("carbonation", "CARBONATION CARBONATION_TEMP FORCED_CARBONATION"),
+    ("carbonation", "PRIMING_SUGAR_NAME PRIMING_SUGAR_EQUIV KEG_PRIMING_FACTOR"),
+  )
+  for tag in tags.words() {
+    expect sheet(fields("{tag}=1"))
+      == "{sheet("")}\nIn the file, but not checked or shown: {name}.\n"
+    expect sheet(fields("{tag}=")) == sheet("")
+  }
+}
+
 test "a file's text can't control the terminal" {
   evil = "a&#27;[2J&#x202e;b"
   body = listed("HOP", changed(samples.hop, "NAME", evil)) + "<NOTES>{evil}</NOTES>"
