@@ -74,13 +74,26 @@ const step_columns: [Column] = [
   ("END_TEMP", "End"),
 ]
 
-// The parts of a recipe that this program leaves out. The sheet names those that the file has.
-const left_out: [Column] = [
-  ("EQUIPMENT", "equipment"),
-  ("WATERS", "water profiles"),
-  ("MISCS", "miscellaneous ingredients"),
-  ("PRIMARY_AGE", "fermentation schedule"),
-  ("CARBONATION", "carbonation"),
+// The parts of a recipe that this program leaves out, with their fields. The sheet names those that
+// the file has.
+const left_out: [(Str, List<Text>)] = [
+  ("equipment", ["EQUIPMENT"]),
+  ("water profiles", ["WATERS"]),
+  ("miscellaneous ingredients", ["MISCS"]),
+  (
+    "fermentation schedule",
+    [
+      "FERMENTATION_STAGES", "PRIMARY_AGE", "PRIMARY_TEMP", "SECONDARY_AGE", "SECONDARY_TEMP",
+      "TERTIARY_AGE", "TERTIARY_TEMP", "AGE", "AGE_TEMP",
+    ],
+  ),
+  (
+    "carbonation",
+    [
+      "CARBONATION", "FORCED_CARBONATION", "PRIMING_SUGAR_NAME", "CARBONATION_TEMP",
+      "PRIMING_SUGAR_EQUIV", "KEG_PRIMING_FACTOR",
+    ],
+  ),
 ]
 
 pub fn render(accepted: Accepted, system: System) -> Text {
@@ -212,7 +225,8 @@ fn notes(header: Record) -> Text {
 }
 
 fn omissions(header: Record) -> Text {
-  names = left_out.filter(((tag, _)) => header.fields.has(tag)).map(((_, name)) => name)
+  names =
+    left_out.filter(((_, tags)) => tags.any(tag => header.fields.has(tag))).map(((name, _)) => name)
   if names.is_empty() {
     ""
   } else {
