@@ -101,3 +101,7 @@ test "a hop outside HOPS is rejected" {
   expect messages("<HOP>{samples.fields(samples.hop)}</HOP>")
     == ["<HOP> doesn't belong inside <RECIPE>"]
 }
+
+test "a hop's notes aren't checked" {
+  expect hop_messages("NOTES", "Spicy.<br/>Keep cold.").is_empty()
+}
