@@ -69,6 +69,18 @@ test "a bad value in any field rejects its recipe, and is named" (seed: u64) {
   }
 }
 
+test "a detail that's left out changes nothing, whatever it holds" (seed: u64) {
+  var rng = random.new(seed)
+  var recipe = drafts.complete_recipe(edit rng)
+  plain = on_file(drafts.file_of([recipe]), [], :metric)
+  for edit part in recipe.parts {
+    tag = ["NOTES", "SUBSTITUTES", "SUPPLIER", "BEST_FOR", "DISPLAY_AMOUNT"][rng.below(5)]
+    part.values[tag] = ["n/a", "a<br/>b", "a</{tag}><{tag}>b"][rng.below(3)]
+  }
+
+  expect on_file(drafts.file_of([recipe]), [], :metric) == plain
+}
+
 test "no item is dropped because its tag is wrong, even if it lacks a field" (seed: u64) {
   var rng = random.new(seed)
   kind = ["FERMENTABLE", "HOP", "YEAST", "MASH_STEP"][rng.below(4)]
