@@ -9,9 +9,9 @@ pub type Format = text | choice(List<Text>) | quantity(Measure) | records
 pub const type_tags: [Str] = ["USE", "TYPE", "FORM"]
 
 pub table format_of(kind: Kind, tag: Str) -> Format? {
-  _            | "NAME" or "VERSION" or "NOTES"         => :text
+  _            | "NAME" or "VERSION"                    => :text
   :recipe      | "TYPE"                                 => :choice(["Extract", "Partial Mash", "All Grain"])
-  :recipe      | "BREWER"                               => :text
+  :recipe      | "BREWER" or "NOTES"                    => :text
   :recipe      | "BATCH_SIZE" or "BOIL_SIZE"            => :quantity(:large_volume)
   :recipe      | "BOIL_TIME"                            => :quantity(:short_time)
   :recipe      | "EFFICIENCY"                           => :quantity(:yield)
