@@ -12,6 +12,17 @@ test "elements have their names, lines and text" {
   ]
 }
 
+test "a lone CR ends a line" {
+  expect parse("<A>\r<B>one\rtwo\r\n&#13;</B></A>").children
+    == [Element { name: "B", line: 2, text: "one\ntwo\n\r", children: [] }]
+}
+
+test "a DOCTYPE may quote a bracket" {
+  expect complaint(`<!DOCTYPE A SYSTEM "beer[1].dtd"><A/>`) == "accepted"
+}
+
+test "a name may have a middle dot" { expect complaint("<COL·LECCIÓ/>") == "accepted" }
+
 test "references, CDATA and comments" {
   expect parse("<A>&lt;&amp;&gt;&quot;&apos;&#246;&#xF6;</A>").text == "<&>\"'öö"
   expect parse("<A>1<!-- <B> -->2<![CDATA[<&>]]></A>").text == "12<&>"
