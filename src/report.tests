@@ -46,6 +46,31 @@ test "each recipe is either printed, or has just its missing fields named" (seed
   expect found.sheets.map(text => single_spaced(text)) == sheets
 }
 
+test "how the XML is spelled changes neither a sheet nor a complaint" (seed: u64) {
+  var rng = random.new(seed)
+  var recipe = drafts.complete_recipe(edit rng)
+  recipe.header.values["NOTES"] = "Chill.\n\nWait."
+  for edit part in recipe.parts { part.lose_fields(edit rng) }
+  plain = drafts.file_of([recipe])
+
+  (quote, other_quote) = [("'", `"`), (`"`, "'")][rng.below(2)]
+  marks = ["[", "]", ">", "/", "=", " ", "é", other_quote]
+  quoted = quote + List.filled_by(rng.below(5), _ => marks[rng.below(marks.size)]).join("") + quote
+  name = ["a", "a:b", "_a-1.b", "é", "l·l"][rng.below(5)]
+  var text = copy plain
+  for (from, to) in [
+    ("\n", ["\r", "\r\n"][rng.below(2)]),
+    ("<RECIPES>", "<?xml version='1.0'?><!DOCTYPE RECIPES SYSTEM {quoted}><RECIPES>"),
+    ("<AMOUNT>", "<AMOUNT {name} = {quoted}>"),
+    ("</NAME>", "</NAME ><!--{quoted}--><?{name} {quoted}?><{name}/>"),
+    ("No.", "&#78;<![CDATA[o]]>&#x2e;"),
+  ] {
+    if rng.below(2) == 0 { text = text.replace(from, to) }
+  }
+
+  expect on_file(text, [], :metric) == on_file(plain, [], :metric)
+}
+
 fn bad_values(holds: drafts.Holds) -> List<Text> {
   match holds {
     :text => ["<B>x</B>"]
