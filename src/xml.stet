@@ -12,7 +12,8 @@ const spaces = ascii_set(" \t\r\n")
 const markup_starts = ascii_set("<&")
 const reference_chars = ascii_set_where(c => c is 'a'..='z' | 'A'..='Z' | '0'..='9' | '#')
 
-pub fn parse(text: Str) -> Element {
+pub fn parse(source: Str) -> Element {
+  text = source.replace("\r\n", "\n").replace("\r", "\n")  // XML reads each line end as LF.
   var input = scan.new(text)
   parse_document(edit input) catch e {
     match e {
@@ -39,11 +40,7 @@ fn parse_document(edit input: Scanner) -> Element {
   lines = scan.LineIndex.new(input.text)
   skip_between_elements(edit input)
   if input.eat("<!DOCTYPE") {
-    _ = input.eat_until_one_of(ascii_set("[>"))
-    if not input.eat(">") {
-      fail input.error("a DOCTYPE with its own declarations isn't supported")
-    }
-
+    skip_doctype(edit input)
     skip_between_elements(edit input)
   }
 
@@ -51,6 +48,17 @@ fn parse_document(edit input: Scanner) -> Element {
   skip_between_elements(edit input)
   if not input.is_at_end() { fail input.error("there's more after </{root.name}>") }
   root
+}
+
+// Reads what follows <!DOCTYPE.
+fn skip_doctype(edit input: Scanner) {
+  loop {
+    _ = input.eat_until_one_of(ascii_set("[>'\""))
+    if input.eat(">") { return }
+    quote = eat_quote(edit input)
+      else fail input.error("a DOCTYPE with its own declarations isn't supported")
+    _ = eat_through(edit input, quote)
+  }
 }
 
 fn parse_element(edit input: Scanner, lines: scan.LineIndex) -> Element {
@@ -93,7 +101,7 @@ fn parse_element(edit input: Scanner, lines: scan.LineIndex) -> Element {
 fn eat_name(edit input: Scanner) -> Text {
   if input.peek() is some('0'..='9' | '-' | '.') { return "" }
   input.eat_chars_while(c => {
-    c is 'a'..='z' | 'A'..='Z' | '0'..='9' | '_' | ':' | '-' | '.' or Int(c) >= 0xc0
+    c is 'a'..='z' | 'A'..='Z' | '0'..='9' | '_' | ':' | '-' | '.' | '·' or Int(c) >= 0xc0
   })
 }
 
@@ -102,16 +110,13 @@ fn skip_attributes(edit input: Scanner) {
     input.skip_while(spaces)
     if eat_name(edit input).is_empty() { return }
     input.expect_token("=")
-    quote = if input.eat_token("'") {
-      "'"
-    } else if input.eat_token("\"") {
-      "\""
-    } else {
-      fail input.error("expected an attribute's value in quotes")
-    }
-
+    quote = eat_quote(edit input) else fail input.error("expected an attribute's value in quotes")
     if eat_through(edit input, quote).contains("<") { fail input.error("an attribute holds a <") }
   }
+}
+
+fn eat_quote(edit input: Scanner) -> Text? {
+  if input.eat_token("'") { "'" } else if input.eat_token("\"") { "\"" } else { none }
 }
 
 // Reads what follows an &.

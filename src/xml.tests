@@ -53,6 +53,6 @@ test "a file can't expand entities or overflow the stack" {
 }
 
 test "escaped text reads back" (text: Text) {
-  escaped = text.replace("&", "&amp;").replace("<", "&lt;")
+  escaped = text.replace("&", "&amp;").replace("<", "&lt;").replace("\r", "&#13;")
   expect parse("<A>{escaped}</A>").text == text
 }
