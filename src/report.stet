@@ -13,6 +13,18 @@ pub data Complaint { line: Int, message: Text }
 pub data Report { sheets: List<Text> = [], complaints: List<Complaint> = [] }
 
 pub fn on_file(contents: [u8], further: [Requirement], system: System) -> Report {
+  // Each recipe is judged by the user's table, and each quantity is shown in the user's units.
+  claim before checker.judge(_, rules) { rules == further }
+  claim before units.Measure.show(_, _, shown_in) { shown_in == system }
+
+  // The report is on all that was found in the file, or else it's a refusal.
+  claim before on_document(document, _, _) {
+    any records.read_document returned found { identical(document, found) }
+  }
+
+  claim (any on_document returned report { result == report })
+    or (result.sheets.is_empty() and not result.complaints.is_empty())
+
   text = encoding.decode(contents)
     else return refusal(1, "this isn't text in UTF-8, UTF-16 or a declared ISO-8859-1")
   root = xml.parse(text) catch e { return refusal(e.line, "this isn't valid XML: {e.message}") }

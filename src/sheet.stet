@@ -145,6 +145,13 @@ spec fn is_true_to(cell: Str, record: Record, tag: Str, system: System) -> Bool 
 
 // Returns a heading and a value for each of these fields that's given.
 fn facts(records: [Record], columns: [Column], system: System) -> List<List<Text>> {
+  // Each line gives a value that the file has, so a missing one is never a zero.
+  claim every row in result {
+    any record in records {
+      any column in columns { is_fact_of(row, record, column, system) }
+    }
+  }
+
   var rows = List<List<Text>>()
   for record in records {
     for (tag, heading) in columns {
@@ -153,6 +160,14 @@ fn facts(records: [Record], columns: [Column], system: System) -> List<List<Text
   }
 
   rows
+}
+
+spec fn is_fact_of(row: [Text], record: Record, column: Column, system: System) -> Bool {
+  (tag, heading) = column
+  row.size == 2
+    and row[0] == heading
+    and record.fields.has(tag)
+    and is_true_to(row[1], record, tag, system)
 }
 
 // A table of records of one kind. A column that none of them fills is left out.
