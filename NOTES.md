@@ -11,6 +11,12 @@
   holds three of an item's numbers, or one of an item's types (a USE of Boil, say) and another type or
   number. MISC is exempt. With less than that, as in `<STEPS><STEP>` with only a temperature and a time,
   it's ignored. To reject every unknown record would be safer, but would refuse valid files.
+- **Should words among a list's records reject the recipe?** `<HOPS>Saaz</HOPS>` does. But if the list
+  has any element in it, bare text is ignored, and so is `<HOPP>Saaz</HOPP>`, as an unknown field.
+- **Is a mash with no steps complete?** It's accepted, even for All Grain.
+- **Is a field that's given twice with the same text a mistake?** It's read once. So two identical hops
+  that have lost the `</HOP><HOP>` between them are printed as one.
+- **Is a name blank if it's only invisible characters,** such as a zero-width space? It counts as given.
 - BeerXML's own text wasn't at hand, so its fields were written from memory, in src/schema.stet.
 
 ## Rules that must always hold
@@ -28,7 +34,8 @@
 - A choice that BeerXML 1.0 doesn't list, such as a USE of "Whirlpool", rejects the recipe.
 - A known field rejects the recipe, even if it's optional, when it's given twice with different values,
   or its number is unreadable or impossible: negative, below absolute zero, or an acid, an oil or an
-  attenuation over 100%. Unknown tags are ignored, and so is what VERSION says.
+  attenuation over 100%. What VERSION says is ignored, and so is an unknown tag that doesn't look like
+  an item.
 - A record that's out of place, such as a HOP outside HOPS, rejects its recipe, and so does an unknown
   record inside a list, or a known field that stands directly in one and isn't blank.
 - So does an AMOUNT, ALPHA, STEP_TEMP, STEP_TIME or INFUSE_AMOUNT directly in a RECIPE or a MASH.
@@ -45,6 +52,8 @@
   that can be seen, so it's reported as missing from each record that its row applies to.
 - A file is UTF-8, UTF-16 with a byte-order mark, or declared as ISO-8859-1 or Windows-1252. If it's
   valid UTF-8, it's read as that whatever it declares.
+- Faults of XML that leave the records clear are let through, such as a control character, a repeated
+  attribute or `--` in a comment.
 - To protect memory, a DOCTYPE with its own declarations, nesting beyond 256 levels and a number with
   more than about 5,000 digits are refused. For the same reason, a table with a cell of over 200 bytes
   isn't lined up, and a complaint gives only the first 60 bytes of the tag around a misplaced record.

@@ -41,7 +41,8 @@ That rejects the sample, whose dry hop has no FORM. A table looks like this:
     HOP,USE=Aroma,ORIGIN
     MASH_STEP,*,RAMP_TIME
 
-`record` is one of those above. `type` is a value of its USE, TYPE or FORM, or `*` for all of them.
+`record` is one of those above, or STYLE. `type` is a value of its USE, TYPE or FORM, or `*` for all of
+them, which is the only choice for a MASH or a STYLE.
 Aroma is both a USE and a TYPE of hop, so say which. `field` is any tag, even one that isn't BeerXML's.
 
 ## What's left out
@@ -58,15 +59,15 @@ crash. An *item* is a grain, a hop, a yeast or a mash step.
 
 | Proved | Where the proof stops, and only tests go on |
 |-|-|
-| Every item anywhere inside a RECIPE is found, once and in order, with just its fields that aren't blank, or else the recipe is rejected. | What counts as blank. That a well-placed item isn't called misplaced. Finding the MASH and the STYLE. |
+| Every item that has its proper tag, anywhere inside a RECIPE, is found, once and in order, with just its fields that aren't blank, or else the recipe is rejected. | What counts as blank. Noticing an item whose tag is misspelled. That a well-placed item isn't called misplaced. Finding the MASH and the STYLE. |
 | A recipe is rejected if an item's name, type, amount, alpha, use, time or step temperature stands directly in a list, such as MASH_STEPS. | Other loose fields, and unknown records in a list. |
 | In an accepted recipe, every record has each field that the built-in requirements and your parsed table ask of its type, in any letter case. Separately, each hop has a name, an alpha, an amount, a use and a time, each step a name, a type, a temperature and a time, and each infusion its water. | That the rest of the built-in requirements match the table above. |
 | A table that isn't refused gives as many requirements as it has rows below its header. | What each row means, and joining several tables. |
 | A rejection lists every missing field, with its record. | Naming the record, and printing that list. |
 | A recipe is accepted exactly when nothing is missing or misplaced, and the check of values objects to none. | Which values that check allows. |
 | There's a sheet for each accepted recipe. After a rejected one, or a record outside any recipe, the exit code isn't 0. | Printing the sheets, and which code it is. |
-| A table of items has a row for each one of its kind, in order, with a dash for a missing value. | Which tables, columns and summary lines a sheet has, and laying them out. |
-| A quantity's text is the file's number to within half a last digit, by the legal pound and gallon, with the label of a unit that suits its field and your system. What rounds to zero may instead be given as, say, `<0.01 oz`. | Splitting a number into its sign, digits and exponent. Reading `--units`. The choice among suitable units, such as pounds or ounces, the count of places, ties, and when `<` is used. |
+| A table of items has a row for each one of its kind, in order, with a dash for a missing value. A summary line is only given for a value that the file has. | Which tables, columns and summary lines a sheet has, and laying them out. |
+| A quantity's text is the file's number to within half a last digit, by the legal pound and gallon, with the label of a unit that suits its field and the system that you asked for. What rounds to zero may instead be given as, say, `<0.01 oz`. | Splitting a number into its sign, digits and exponent. Parsing the command line. The choice among suitable units, such as pounds or ounces, the count of places, ties, and when `<` is used. |
 
 Decoding the file and reading its XML are only tested. The tests also compare whole sheets and
 rejections with a separate model (src/model.tests), on made-up recipes and tables.
