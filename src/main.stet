@@ -31,8 +31,8 @@ fn main() -> u8 {
   // A check with any complaint never exits with 0.
   claim every report.on_file returned checked { checked.complaints.is_empty() or result != 0 }
 
-  // Once the options have been read, it exits with 0 only after a check, in the units asked for.
-  claim result != 0 or not (cli.read<Options> returned _) or report.on_file returned _
+  // Apart from --help, it exits with 0 only after a check, in the units asked for.
+  claim result != 0 or cli.read<Options> failed _ or report.on_file returned _
   claim before report.on_file(_, _, shown_in) {
     any cli.read<Options>(_, _, _, _, _) returned asked { shown_in == asked.units }
   }

@@ -17,13 +17,17 @@ pub fn on_file(contents: [u8], further: [Requirement], system: System) -> Report
   claim before checker.judge(_, rules) { rules == further }
   claim before units.Measure.show(_, _, shown_in) { shown_in == system }
 
-  // The report is on all that was found in the file, or else it's a refusal.
+  // If any recipe is found, the report is on all that was found. Otherwise the file is refused.
   claim before on_document(document, _, _) {
     any records.read_document returned found { identical(document, found) }
   }
 
-  claim (any on_document returned report { result == report })
-    or (result.sheets.is_empty() and not result.complaints.is_empty())
+  claim after records.read_document(_) returned found {
+    found.recipes.is_empty() or on_document called
+  }
+
+  claim every on_document returned report { result == report }
+  claim on_document called or (result.sheets.is_empty() and not result.complaints.is_empty())
 
   text = encoding.decode(contents)
     else return refusal(1, "this isn't text in UTF-8, UTF-16 or a declared ISO-8859-1")
