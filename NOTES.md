@@ -1,53 +1,58 @@
 # Notes
 
 ## Open questions
-- **What is a hop's "declared type"?** BeerXML gives a hop a USE, a TYPE and a FORM, and requires the
-  same fields whatever they say. So every hop needs those fields, and the user's table can ask for
-  more by any of the three. A hop that declares no TYPE is under no rule for a TYPE.
-- **Is an infusion of 0 liters complete?** It's accepted and printed as 0, since the file says so.
-- **How strict should the other records be?** They need what BeerXML 1.0 requires of them, except that
-  a recipe may lack a BREWER, a STYLE or a list of ingredients, as traded files often do.
-- **Is an unknown element a misspelled item, or a program's own addition?** It rejects the recipe if it
-  holds three of an item's numbers, or one of an item's types (a USE of Boil, say) and another type or
-  number. MISC is exempt. With less than that, as in `<STEPS><STEP>` with only a temperature and a time,
-  it's ignored. To reject every unknown record would be safer, but would refuse valid files.
-- **Should words among a list's records reject the recipe?** `<HOPS>Saaz</HOPS>` does. But if the list
-  has any element in it, bare text is ignored, and so is `<HOPP>Saaz</HOPP>`, as an unknown field.
-- **Is a mash with no steps complete?** It's accepted, even for All Grain.
-- **Is a field that's given twice with the same text a mistake?** It's read once. So two identical hops
-  that have lost the `</HOP><HOP>` between them are printed as one.
-- **Is a name blank if it's only invisible characters,** such as a zero-width space? It counts as given.
-- BeerXML's own text wasn't at hand, so its fields were written from memory, in src/schema.stet.
+None.
 
 ## Rules that must always hold
 1. A recipe is never printed if one of its hops or mash steps lacks a field that its type requires.
 2. When my recipe is rejected, I'm told each record and each field that's missing.
 3. My table of required fields only adds to BeerXML's, and none of its rows is silently ignored.
 4. A value that's missing, blank or unreadable is never taken for zero.
-5. A printed quantity is the stored one, in my units, apart from rounding its last digit.
-6. A complete recipe is accepted, and none of its grains, hops, yeasts or mash steps is dropped.
+5. A printed quantity is the stored one times its exact factors, if it has any, in my units, rounded
+   only once, in its last digit. So scaling to a recipe's own size and efficiency changes no amount.
+6. A complete recipe is accepted, unless I ask to scale it from a BATCH_SIZE or an EFFICIENCY of zero,
+   and none of its grains, hops, yeasts or mash steps is dropped.
+7. Scaling never lets a rejected recipe through, drops an item, or turns a missing value into a number.
+8. Without `--batch` or `--efficiency`, scaling has no effect on any answer.
 
 ## Other rules
 - Each recipe in a file is judged by itself, so the valid ones are printed even if another is rejected.
 - The root is RECIPES or a lone RECIPE. A file with no recipe is rejected.
+- BeerXML's fields and choices are those listed in src/schema.stet, which was written from memory.
+- A record needs what BeerXML 1.0 requires of it, except that a recipe may lack a BREWER, a STYLE or a
+  list of ingredients, as traded files often do.
+- Every hop needs the same fields, and my table can ask for more by its USE, TYPE or FORM. A hop that
+  declares no TYPE is under no rule for a TYPE.
+- An infusion of 0 liters is complete, and is printed as 0.
+- A name of only invisible characters, such as a zero-width space, counts as given.
+- A field that's given twice with the same text is read once. So two identical hops that have lost the
+  `</HOP><HOP>` between them are printed as one.
 - Tags, choices such as "Dry Hop", and a table's cells may be in any case.
 - A choice that BeerXML 1.0 doesn't list, such as a USE of "Whirlpool", rejects the recipe.
 - A known field rejects the recipe, even if it's optional, when it's given twice with different values,
   or its number is unreadable or impossible: negative, below absolute zero, or an acid, an oil or an
-  attenuation over 100%. What VERSION says is ignored, and so is an unknown tag that doesn't look like
-  an item.
+  attenuation over 100%. What VERSION says is ignored.
+- An unknown element rejects the recipe, as a misspelled item, if it holds three of an item's numbers,
+  or one of an item's types (a USE of Boil, say) and another type or number. MISC is exempt. With less
+  than that, as in `<STEPS><STEP>` with only a temperature and a time, it's ignored.
 - A record that's out of place, such as a HOP outside HOPS, rejects its recipe, and so does an unknown
   record inside a list, or a known field that stands directly in one and isn't blank.
 - So does an AMOUNT, ALPHA, STEP_TEMP, STEP_TIME or INFUSE_AMOUNT directly in a RECIPE or a MASH.
 - A record outside any recipe, even an empty HOP, is reported and gives exit code 1. So does a known
   field there, unless it's blank.
-- Bare text beside a list's records or a record's fields is ignored.
-- A MASH or a STYLE whose fields are all blank counts as absent. A mash may have no steps.
+- A list of only words, as in `<HOPS>Saaz</HOPS>`, rejects the recipe. Bare text beside a list's elements
+  or a record's fields is ignored, and so is `<HOPP>Saaz</HOPP>` in a list, as an unknown field.
+- A MASH or a STYLE whose fields are all blank counts as absent. A mash may have no steps, even for
+  All Grain.
 - Yeast is a volume unless AMOUNT_IS_WEIGHT is TRUE, as BeerXML says.
 - US units are pounds for fermentables, ounces for hops, gallons for the batch, quarts for mash water,
   and ounces or fluid ounces for yeast. Dry hops are timed in days in both systems.
 - A tie rounds away from zero. Apart from a temperature, a quantity that isn't zero but would round to
   it is printed as, say, `<0.01 oz`.
+- SIZE and PERCENT take a number as a file writes it, so `.5gal` and `2e1L` will do. The only space
+  allowed is a single one before SIZE's unit.
+- A recipe whose TYPE is missing or unknown gets no complaint about an EFFICIENCY of zero.
+- A file's EFFICIENCY is always a percentage, so one of 0.75 is adjusted from 0.75%.
 - A table with a mistake stops the run before any recipe is checked. A misspelled field isn't a mistake
   that can be seen, so it's reported as missing from each record that its row applies to.
 - A file is UTF-8, UTF-16 with a byte-order mark, or declared as ISO-8859-1 or Windows-1252. If it's
