@@ -66,7 +66,7 @@ crash. An *item* is a grain, a hop, a yeast or a mash step.
 | A rejection lists every missing field, with its record. | Naming the record, and printing that list. |
 | A recipe is accepted exactly when nothing is missing or misplaced, and the check of values objects to none. | Which values that check allows. |
 | There's a sheet for each accepted recipe. After a rejected one, or a record outside any recipe, the exit code isn't 0. | Printing the sheets, and which code it is. |
-| A table of items has a row for each one of its kind, in order, with a dash for a missing value. A summary line is only given for a value that the file has. | Which tables, columns and summary lines a sheet has, and laying them out. |
+| A table of items has a row for each one of its kind, in order, with a dash for a missing value. Every row is handed to the library's formatter, once and in order, whether the table is lined up or has a cell too long for that, and the table is just what comes back. A summary line is only given for a value that the file has. | Which tables, columns and summary lines a sheet has, which of the two layouts a table gets, the formatter itself, and putting the sheet together. |
 | A quantity's text is the file's number to within half a last digit, by the legal pound and gallon, with the label of a unit that suits its field and the system that you asked for. What rounds to zero may instead be given as, say, `<0.01 oz`. | Splitting a number into its sign, digits and exponent. Parsing the command line. The choice among suitable units, such as pounds or ounces, the count of places, ties, and when `<` is used. |
 
 Decoding the file and reading its XML are only tested. The tests also compare whole sheets and

@@ -198,6 +198,10 @@ fn listing(recipe: Recipe, kind: Kind, all_columns: [Column], system: System) ->
 
 // A table with a very long cell isn't lined up, since every row would be padded to its width.
 fn lay_out(rows: [List<Text>], alignments: [Align]) -> Text {
+  // Every row is formatted, once and in order: either all together, or each by itself.
+  claim result == unicode.format_table(rows, alignments)
+    or result == rows.map(row => unicode.format_table([row], [])).join("")
+
   if rows.all(row => row.all(cell => cell.size <= max_aligned_bytes)) {
     unicode.format_table(rows, alignments)
   } else {
