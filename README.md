@@ -17,6 +17,22 @@ The last of those reads standard input, and says:
 It exits with 0 if every recipe is valid, 1 if a recipe or the file is rejected, 2 for a wrong option,
 a wrong table or a file that can't be read, and 3 if the output couldn't be written.
 
+## Scaling
+
+    tmp/main --batch 5.5gal examples/pale-ale.xml
+
+**`--batch SIZE`** scales each recipe to your batch. SIZE is a number above zero, then `L` or `gal` (US)
+in any case, with or without a space. The unit is required, and doesn't choose the units that are printed.
+
+A recipe's *scale factor* is SIZE divided by its BATCH_SIZE. That multiplies the batch size, the boil
+size, the amount of every fermentable, hop and yeast, and the water that any mash step adds. The boil
+size is scaled in plain proportion, with no allowance for your own kettle's boil-off. Under "Batch size",
+"Scaled from" has the file's size, and "Scale factor" has the factor, for the spices and finings that
+the sheet leaves out.
+
+Nothing else is scaled, and an amount is rounded only once, when it's printed. A recipe that would be
+scaled from a BATCH_SIZE of zero is rejected.
+
 ## Required fields
 
 | Record | Always needs | By its TYPE |

@@ -1,10 +1,12 @@
 // Decides whether a recipe is accepted, and says what's wrong with one that isn't.
 import ./records { Kind, Recipe, Record, Stray }
 import ./requirements { Requirement, satisfies }
+import ./scaling { Scaling }
 import ./schema
+import ./target { Target }
 
 // Only `judge` makes one of these, and only these can be printed.
-pub type Accepted { pub readonly recipe: Recipe }
+pub type Accepted { pub readonly recipe: Recipe, pub readonly scaling: Scaling }
   claim every part in @recipe.parts { can_be_brewed(part) }
 
 // What a brewer can't do without. It's written apart from `requirements.standard`, so that a slip
@@ -35,11 +37,12 @@ pub data Problem { line: Int, subject: Text, fault: Fault }
 pub type Fault =
   | missing(Requirement)
   | invalid(tag: Text, objection: Text)
+  | unscalable(tag: Text)
   | misplaced(parent: Text)
   | misspelled(Kind)
 
 // `further` has the user's requirements, which add to the standard ones.
-pub fn judge(take recipe: Recipe, further: [Requirement]) -> Verdict {
+pub fn judge(take recipe: Recipe, further: [Requirement], target: Target = Target {}) -> Verdict {
   spec given = old recipe
   spec rules = requirements.standard + further
 
@@ -57,15 +60,17 @@ pub fn judge(take recipe: Recipe, further: [Requirement]) -> Verdict {
   }
 
   // Nothing is rejected without cause, and nothing is accepted in spite of one.
-  claim (result is :accepted(_)) == is_acceptable(given, further)
+  claim (result is :accepted(_)) == is_acceptable(given, further, target)
 
   all = requirements.standard + further
-  var problems = problems_of(recipe.header, all)
+  var problems = problems_of(recipe.header, all) + scaling_problems(recipe.header, target)
   for at, part in recipe.parts {
     invariant names_gaps(problems, recipe.header, all)
     invariant every done in recipe.parts[..at] { names_gaps(problems, done, all) }
     invariant problems.is_empty()
-      == (is_sound(recipe.header, all) and every done in recipe.parts[..at] { is_sound(done, all) })
+      == (is_sound(recipe.header, all)
+        and is_scalable(recipe.header, target)
+        and every done in recipe.parts[..at] { is_sound(done, all) })
 
     problems.append(problems_of(part, all))
   }
@@ -73,19 +78,24 @@ pub fn judge(take recipe: Recipe, further: [Requirement]) -> Verdict {
   problems.append(recipe.strays.map(stray_problem))
   if not problems.is_empty() { return :rejected(problems) }
   prove every part in recipe.parts { can_be_brewed(part) } by { standard_is_enough(part) }
-  :accepted(Accepted { recipe })
+  :accepted(Accepted { scaling: Scaling(recipe.header, target), recipe })
 }
 
 proof fn standard_is_enough(record: Record) {
   claim if is_complete(record, requirements.standard) { can_be_brewed(record) }
 }
 
-pub spec fn is_acceptable(recipe: Recipe, further: [Requirement]) -> Bool {
+pub spec fn is_acceptable(recipe: Recipe, further: [Requirement], target: Target) -> Bool {
   opaque
   rules = requirements.standard + further
   recipe.strays.is_empty()
     and is_sound(recipe.header, rules)
+    and is_scalable(recipe.header, target)
     and every part in recipe.parts { is_sound(part, rules) }
+}
+
+spec fn is_scalable(header: Record, target: Target) -> Bool {
+  scaling.zero_fields(header, target).is_empty()
 }
 
 spec fn is_complete(record: Record, rules: [Requirement]) -> Bool {
@@ -136,6 +146,12 @@ fn invalid_fields(record: Record) -> List<Fault> {
   })
 }
 
+fn scaling_problems(header: Record, target: Target) -> List<Problem> {
+  scaling.zero_fields(header, target).map(tag => {
+    Problem { line: header.line, subject: header.label(), fault: :unscalable(tag) }
+  })
+}
+
 pub fn Problem.message(self) -> Text {
   match @fault {
     :missing(requirement) => {
@@ -148,6 +164,7 @@ pub fn Problem.message(self) -> Text {
       "{@subject}: {requirement.tag} is missing (required {reason})"
     }
     :invalid(tag, objection) => "{@subject}: {tag} {objection}"
+    :unscalable(tag) => "{@subject}: {tag} is zero, so the recipe can't be scaled from it"
     :misplaced(parent) => "{@subject} doesn't belong inside <{parent}>"
     :misspelled(kind) => "{@subject} looks like a {kind.noun}, but isn't a <{kind.tag}>"
   }

@@ -1,7 +1,8 @@
 import ./samples { changed, listed, mash_with }
+import ./target { BatchSize }
 
-fn messages(body: Str, header: Str = samples.header) -> List<Text> {
-  match judge(samples.recipe(body, header), []) {
+fn messages(body: Str, header: Str = samples.header, target: Target = Target {}) -> List<Text> {
+  match judge(samples.recipe(body, header), [], target) {
     :accepted(_) => []
     :rejected(problems) => problems.map(problem => problem.message())
   }
@@ -104,4 +105,20 @@ test "a hop outside HOPS is rejected" {
 
 test "a hop's notes aren't checked" {
   expect hop_messages("NOTES", "Spicy.<br/>Keep cold.").is_empty()
+}
+
+test "a batch size of zero is listed with the recipe's other problems" {
+  header = changed(samples.header, "BATCH_SIZE", each("0", "-0", "0.00", "0e5"))
+  hops = listed("HOP", changed(samples.hop, "TIME", none))
+  expect messages(hops, header, Target { batch: BatchSize.read("20L") }) == [
+    `recipe 1 "Ale": BATCH_SIZE is zero, so the recipe can't be scaled from it`,
+    `hop 1 "Saaz": TIME is missing (required of every hop)`,
+  ]
+}
+
+test "a batch size that's missing or unreadable is reported only as that" {
+  value = each(none, "", "n/a", "-1", "<L>0</L>", "0</BATCH_SIZE><BATCH_SIZE>0.0")
+  header = changed(samples.header, "BATCH_SIZE", value)
+  expect messages("", header).size == 1
+  expect messages("", header, Target { batch: BatchSize.read("20L") }) == messages("", header)
 }

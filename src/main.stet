@@ -4,6 +4,7 @@ import io
 import system
 import ./report
 import ./requirements { Requirement }
+import ./target { BatchSize, Target }
 import ./units { System }
 import ./user_table
 
@@ -16,10 +17,11 @@ data Options {
   file: cli.FileOrDash,
   units: System = :metric,  // the units to print in
   further: List<cli.File>,  // a CSV table of further required fields: record,type,field
+  batch: BatchSize?,        // scale every amount to this batch size, in L or US gal: 20L, 5.5gal
 }
 
 Options is cli.Cli {
-  file as "FILE", units as "-u --units", further as "-r --require TABLE"
+  file as "FILE", units as "-u --units", further as "-r --require TABLE", batch as "--batch SIZE"
 }
 
 // Messages quote the file, so their control characters are escaped.
@@ -31,10 +33,12 @@ fn main() -> u8 {
   // A check with any complaint never exits with 0.
   claim every report.on_file returned checked { checked.complaints.is_empty() or result != 0 }
 
-  // Apart from --help, it exits with 0 only after a check, in the units asked for.
+  // Apart from --help, it exits with 0 only after a check, with the units and the target asked for.
   claim result != 0 or cli.read<Options> failed _ or report.on_file returned _
-  claim before report.on_file(_, _, shown_in) {
-    any cli.read<Options>(_, _, _, _, _) returned asked { shown_in == asked.units }
+  claim before report.on_file(_, _, shown_in, wanted) {
+    any cli.read<Options>(_, _, _, _, _) returned asked {
+      shown_in == asked.units and wanted.batch == asked.batch
+    }
   }
 
   options = cli.read<Options>("beercheck") catch e { return cli.report(e) }
@@ -51,7 +55,7 @@ fn main() -> u8 {
     return io.report(exit_cannot_check, "beercheck: {e}")
   }
 
-  found = report.on_file(contents, further, options.units)
+  found = report.on_file(contents, further, options.units, Target { batch: options.batch })
   for complaint in found.complaints {
     complain(options.file.text(), complaint.line, complaint.message)
   }

@@ -2,6 +2,7 @@
 import tasks
 import server/scenarios { CommandResult, run_command, start_command }
 import ./samples { changed, listed, mash_with, recipe_xml }
+import ./traded
 
 const pale_ale: [u8] = embed "../examples/pale-ale.xml"
 const pale_ale_in_us_units: [u8] = embed "../test/pale-ale.us.txt"
@@ -191,4 +192,102 @@ test "damaged input doesn't hang the program" (position: u16, new_byte: u8?, uni
     () => report.on_file(input, [], units),
   )
   expect found.sheets.is_empty() != found.complaints.is_empty()
+}
+
+test "--batch scales every amount, and nothing else" with scenarios {
+  stdout = """
+    Bitter
+    ======
+    Type              All Grain
+    Batch size        10.00 L
+    Scaled from       20.00 L
+    Scale factor      0.500
+    Boil size         12.50 L
+    Boil time         60 min
+    Efficiency        75.0%
+    Original gravity  1.050
+
+    Fermentables
+      Name            Amount  Type      Yield   Color  After boil
+      Pale          2.000 kg  Grain     80.0%  3.0 °L  -
+      Flaked maize  0.200 kg  Adjunct   80.0%  1.0 °L  -
+      Cane sugar    0.100 kg  Sugar    100.0%  0.0 °L  -
+      Cherries      0.500 kg  Adjunct   14.0%  3.0 °L  TRUE
+
+    Hops
+      Name      Amount  Use        Time  Alpha
+      Fuggle    15.3 g  Boil     60 min   5.0%
+      Goldings  10.0 g  Dry Hop     3 d   5.0%
+
+    Yeast
+      Name     Amount  Type  Form
+      Dry ale   5.8 g  Ale   Dry
+
+    Mash
+      Profile            Single
+      Grain temperature  20.0 °C
+
+    Mash steps
+      Name      Type         Temperature    Time  Add water
+      Rest      Infusion         66.0 °C  60 min     6.00 L
+      Mash out  Temperature      76.0 °C  10 min          -
+
+    """
+  with_tool(() => {
+    expect run_command("--batch 10L -", input: traded.bitter()) == CommandResult { stdout }
+  })
+}
+
+test "--batch rejects a recipe whose size is zero, and scales the others" with scenarios {
+  empty = traded.quick().replace("<BATCH_SIZE>10", "<BATCH_SIZE>0.0")
+  input = "<RECIPES>{empty}{traded.mild()}</RECIPES>"
+  rejected = rejection([
+    `-:1: recipe 1 "Quick": BATCH_SIZE is zero, so the recipe can't be scaled from it`,
+    `-:1: recipe 1 "Quick" is rejected: 1 problem`,
+  ])
+  stdout = """
+    Mild
+    ====
+    Type          Partial Mash
+    Batch size    37.85 L
+    Scaled from   3.00 L
+    Scale factor  12.618
+    Boil size     50.47 L
+    Boil time     60 min
+    Efficiency    70.0%
+
+    Fermentables
+      Name         Amount  Type         Yield   Color
+      Mild malt  3.790 kg  Grain        80.0%  3.0 °L
+      Light DME  1.893 kg  Dry Extract  95.0%  3.0 °L
+
+    Hops
+      Name    Amount  Use     Time  Alpha
+      Fuggle  56.0 g  Boil  60 min   5.0%
+
+    Yeast
+      Name      Amount  Type  Form
+      London  378.5 mL  Ale   Liquid
+
+    Mash
+      Profile            Single
+      Grain temperature  20.0 °C
+
+    Mash steps
+      Name  Type      Temperature    Time  Add water
+      Rest  Infusion      66.0 °C  60 min    11.36 L
+
+    """
+  with_tool(() => {
+    expect run_command("--batch 10gal -", input: input) == CommandResult { ..rejected, stdout }
+    expect run_command("-", input: input).exit_code == 0
+  })
+}
+
+test "a wrong SIZE exits with 2, before any recipe is checked" with scenarios {
+  with_tool(() => {
+    run = run_command("--batch {each("20", "0L", "-5gal")} -", input: each(traded.quick(), "malt"))
+    expect run.exit_code == 2 and run.stdout == ""
+    expect run.stderr.starts_with("beercheck: --batch") and not run.stderr.contains("-:1:")
+  })
 }

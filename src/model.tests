@@ -1,4 +1,5 @@
 // What the program should say of a made-up recipe, worked out from README.md and NOTES.md alone.
+import big { Integer }
 import ./drafts { Draft, DraftRecipe, Field, Row, fields_of }
 
 // A missing field, and the line and the name of its record.
@@ -34,52 +35,90 @@ pub fn label_of(record: Draft, position: Int) -> Text {
   label
 }
 
+// The batch size that the brewer asks for, in billionths of a liter.
+pub data Wish { batch: Int? = none }
+
+// The fields of a complete recipe that reject it, since it can't be scaled from zero.
+pub fn zeros(header: Draft, wish: Wish) -> List<Text> {
+  var tags = List<Text>()
+  if wish.batch is not none { tags.push("BATCH_SIZE") }
+  tags.filter(tag => millionths_in(header, tag) == 0)
+}
+
+// A numerator and a denominator.
+type Factor = (Int, Int)
+
+data View { in_us_units: Bool, scale_factor: Factor? = none }
+
 // The sheet's lines that aren't blank, with single spaces.
-pub fn sheet(recipe: DraftRecipe, in_us_units: Bool) -> List<Text> {
+pub fn sheet(recipe: DraftRecipe, in_us_units: Bool, wish: Wish = Wish {}) -> List<Text> {
+  scale_factor = wish.batch.map(size => (size, 1000 * millionths_in(recipe.header, "BATCH_SIZE")))
+  view = View { in_us_units, scale_factor }
   name = recipe.header.values["NAME"]
   var lines: List<Text> = [name, "=".repeat(name.size)]
-  lines += facts(recipe.header, in_us_units)
-  lines += listing("Fermentables", recipe.all("FERMENTABLE"), in_us_units)
-  lines += listing("Hops", recipe.all("HOP"), in_us_units)
-  lines += listing("Yeast", recipe.all("YEAST"), in_us_units)
+  lines += facts(recipe.header, view)
+  lines += listing("Fermentables", recipe.all("FERMENTABLE"), view)
+  lines += listing("Hops", recipe.all("HOP"), view)
+  lines += listing("Yeast", recipe.all("YEAST"), view)
   for mash in recipe.all("MASH") {
     lines.push("Mash")
-    lines += facts(mash, in_us_units)
+    lines += facts(mash, view)
   }
 
-  lines + listing("Mash steps", recipe.all("MASH_STEP"), in_us_units)
+  lines + listing("Mash steps", recipe.all("MASH_STEP"), view)
 }
 
-fn facts(record: Draft, in_us_units: Bool) -> List<Text> {
+fn facts(record: Draft, view: View) -> List<Text> {
   fields_of(record.kind)
     .filter(field => field.heading != "" and record.has(field.tag))
-    .map(field => "{field.heading} {cell(record, field, in_us_units)}")
+    .flat_map(field => fact_lines(record, field, view))
 }
 
-fn listing(title: Str, records: [Draft], in_us_units: Bool) -> List<Text> {
+fn fact_lines(record: Draft, field: Field, view: View) -> List<Text> {
+  line = "{field.heading} {cell(record, field, view)}"
+  original = cell(record, field, View { in_us_units: view.in_us_units })
+  if field.tag == "BATCH_SIZE" and view.scale_factor is some(factor) {
+    return [line, "Scaled from {original}", "Scale factor {quantity(1_000_000, "", [factor])}"]
+  }
+
+  [line]
+}
+
+fn listing(title: Str, records: [Draft], view: View) -> List<Text> {
   first = records.first() else return []
   columns = fields_of(first.kind)
     .filter(field => field.heading != "" and records.any(record => record.has(field.tag)))
   var lines: List<Text> = [title, columns.map(field => field.heading).join(" ")]
   for record in records {
-    lines.push(columns.map(field => cell(record, field, in_us_units)).join(" "))
+    lines.push(columns.map(field => cell(record, field, view)).join(" "))
   }
 
   lines
 }
 
-fn cell(record: Draft, field: Field, in_us_units: Bool) -> Text {
+fn cell(record: Draft, field: Field, view: View) -> Text {
   if not record.has(field.tag) { return "-" }
   value = record.values[field.tag]
   :number(metric, us) = field.holds else return value
   unit = match field.tag {
-    "AMOUNT" if record.says("AMOUNT_IS_WEIGHT", "TRUE") => if in_us_units { "oz" } else { "g" }
+    "AMOUNT" if record.says("AMOUNT_IS_WEIGHT", "TRUE") => if view.in_us_units { "oz" } else { "g" }
     "TIME" if record.says("USE", "Dry Hop") => "d"
     "COLOR" if record.says("TYPE", "Extract") => "SRM"
-    else => if in_us_units { us } else { metric }
+    else => if view.in_us_units { us } else { metric }
   }
 
-  quantity(value.replace(".", "").to_int() else panic("a draft's numbers have six places"), unit)
+  quantity(millionths_in(record, field.tag), unit, factors_of(field.tag, view))
+}
+
+pub fn millionths_in(record: Draft, tag: Str) -> Int {
+  record.values[tag].replace(".", "").to_int() else panic("a draft's numbers have six places")
+}
+
+fn factors_of(tag: Str, view: View) -> List<Factor> {
+  var factors = List<Factor>()
+  is_amount = tag.ends_with("AMOUNT") or tag.ends_with("_SIZE")
+  if is_amount and view.scale_factor is some(factor) { factors.push(factor) }
+  factors
 }
 
 // A unit's size as a fraction of what BeerXML stores, and the places that it's printed to.
@@ -98,16 +137,24 @@ table size_and_places(unit: Str) -> (Int, Int, Int) {
 }
 
 // The stored value isn't negative.
-fn quantity(millionths: Int, unit: Str) -> Text {
+fn quantity(millionths: Int, unit: Str, factors: [Factor]) -> Text {
   (top, bottom, places) = size_and_places(unit)
   scale = 10.pow(places)
-  halves = 2 * i128(millionths) * scale * bottom / (i128(top) * 1_000_000)
-  steps = Int(halves + 1) / 2 + (if unit == "°F" { 32 * scale } else { 0 })
+  var above = Integer.from_int(2 * millionths * scale).mul_int(bottom)
+  var below = Integer.from_int(top).mul_int(1_000_000)
+  for (times, per) in factors {
+    above = above.mul_int(times)
+    below = below.mul_int(per)
+  }
+
+  division = above.div_rem_floor(below) else panic("nothing is scaled from zero")
+  halves = division.quotient.to_i128() else panic("a draft's amounts aren't that large")
+  steps = (halves + 1) / 2 + (if unit == "°F" { 32 * scale } else { 0 })
   is_pinch = steps == 0 and millionths != 0 and unit != "°C"
   digits = if is_pinch {
     "<0.{1.zero_pad(places)}"
   } else {
-    "{steps / scale}.{(steps % scale).zero_pad(places)}"
+    "{steps / scale}.{Int(steps % scale).zero_pad(places)}"
   }
 
   match unit {

@@ -46,6 +46,30 @@ pub fn Number.compare(self, other: Bound) -> Int {
   @numerator.mul_int(100).compare(@denominator.mul_int(other.units))
 }
 
+pub fn Number.fraction(numerator: Int, denominator: Int) -> Number {
+  require denominator > 0
+
+  Number { numerator: Integer.from_int(numerator), denominator: Integer.from_int(denominator) }
+}
+
+pub fn Number.is_positive(self) -> Bool { not @numerator.negative and not @numerator.is_zero() }
+
+pub fn Number.times(self, factor: Number) -> Number {
+  Number {
+    numerator: @numerator.mul(factor.numerator),
+    denominator: @denominator.mul(factor.denominator),
+  }
+}
+
+pub fn Number.over(self, divisor: Number) -> Number {
+  require divisor.is_positive()
+
+  Number {
+    numerator: @numerator.mul(divisor.denominator),
+    denominator: @denominator.mul(divisor.numerator),
+  }
+}
+
 fn power_of_ten(exponent: Size) -> Integer {
   claim result.value() == 10.power(exponent)
 

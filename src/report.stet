@@ -4,6 +4,7 @@ import ./encoding
 import ./records { Document }
 import ./requirements { Requirement }
 import ./sheet
+import ./target { Target }
 import ./units { System }
 import ./xml
 
@@ -12,13 +13,18 @@ pub data Complaint { line: Int, message: Text }
 // There's a sheet for each recipe that's accepted. Any complaint means that the check has failed.
 pub data Report { sheets: List<Text> = [], complaints: List<Complaint> = [] }
 
-pub fn on_file(contents: [u8], further: [Requirement], system: System) -> Report {
-  // Each recipe is judged by the user's table, and each quantity is shown in the user's units.
-  claim before checker.judge(_, rules) { rules == further }
+pub fn on_file(
+  contents: [u8],
+  further: [Requirement],
+  system: System,
+  target: Target = Target {},
+) -> Report {
+  // Each recipe is judged by the user's table and target, and shown in the user's units.
+  claim before checker.judge(_, rules, wanted) { rules == further and wanted == target }
   claim before units.Measure.show(_, _, shown_in) { shown_in == system }
 
   // If any recipe is found, the report is on all that was found. Otherwise the file is refused.
-  claim before on_document(document, _, _) {
+  claim before on_document(document, _, _, _) {
     any records.read_document returned found { identical(document, found) }
   }
 
@@ -37,11 +43,17 @@ pub fn on_file(contents: [u8], further: [Requirement], system: System) -> Report
     return refusal(root.line, "<{root.name}> holds no BeerXML recipe")
   }
 
-  on_document(document, further, system)
+  on_document(document, further, system, target)
 }
 
-fn on_document(document: Document, further: [Requirement], system: System) -> Report {
-  claim result.sheets.size == document.recipes.count(recipe => is_acceptable(recipe, further))
+fn on_document(
+  document: Document,
+  further: [Requirement],
+  system: System,
+  target: Target,
+) -> Report {
+  claim result.sheets.size
+    == document.recipes.count(recipe => is_acceptable(recipe, further, target))
 
   // The check passes just when nothing is outside a recipe, and every recipe has its sheet.
   claim result.complaints.is_empty()
@@ -53,7 +65,7 @@ fn on_document(document: Document, further: [Requirement], system: System) -> Re
     invariant report.complaints.is_empty()
       == (document.strays.is_empty() and report.sheets.size == at)
 
-    match checker.judge(recipe, further) {
+    match checker.judge(recipe, further, target) {
       :accepted(accepted) => report.sheets.push(sheet.render(accepted, system))
       :rejected(problems) => {
         report.add_problems(problems)

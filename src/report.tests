@@ -1,8 +1,9 @@
 // These tests go from a file's bytes to all that's said of it, and compare that with a model.
-import random
+import random { Rng }
 import ./drafts
 import ./model
 import ./samples { fields, recipe_xml }
+import ./target { BatchSize }
 import ./user_table
 
 fn single_spaced(text: Str) -> List<Text> {
@@ -180,4 +181,50 @@ test "a long value or tag costs a few times its size, however many records there
   field = rng.choice(drafts.fields_of(record.kind)) else panic("a record has fields")
   record.values[field.tag] = long
   expect printed_size(drafts.file_of([recipe])) < limit
+}
+
+// Returns the same options for the program and for the model.
+fn any_target(edit rng: Rng) -> (Target, model.Wish) {
+  var target = Target {}, wish = model.Wish {}
+  if rng.below(4) > 0 {
+    count = 1 + rng.below(10.pow(rng.below(4)))
+    (unit, billionths) =
+      [("L", 1_000_000_000), ("e-3 l", 1_000_000), ("gal", 3_785_411_784)][rng.below(3)]
+    target.batch = BatchSize.read("{count}{unit}")
+    wish.batch = count * billionths
+  }
+
+  (target, wish)
+}
+
+test "each recipe is scaled by its own exact factors, unless that's from zero" (
+  seed: u64,
+  system: System,
+) {
+  var rng = random.new(seed)
+  (target, wish) = any_target(edit rng)
+  recipes = List.filled_by(1 + rng.below(3), _ => drafts.complete_recipe(edit rng))
+  scalable = recipes.filter(recipe => model.zeros(recipe.header, wish).is_empty())
+  zeros = recipes.flat_map(recipe => model.zeros(recipe.header, wish))
+
+  found = on_file(drafts.file_of(recipes), [], system, target)
+  expect found.sheets.map(text => single_spaced(text))
+    == scalable.map(recipe => model.sheet(recipe, system == :us, wish))
+  expect found.complaints.size == zeros.size + recipes.size - scalable.size
+  expect zeros.all(tag => found.complaints.any(each => each.message.contains(": {tag} is zero")))
+}
+
+test "scaling lets no rejected recipe through, and hides none of its problems" (seed: u64) {
+  var rng = random.new(seed)
+  (target, _) = any_target(edit rng)
+  further = user_table.parse(drafts.csv_of([drafts.any_row(edit rng)]))
+  var recipe = drafts.complete_recipe(edit rng)
+  recipe.header.lose_fields(edit rng)
+  for edit part in recipe.parts { part.lose_fields(edit rng) }
+
+  plain = on_file(drafts.file_of([recipe]), further, :metric)
+  scaled = on_file(drafts.file_of([recipe]), further, :metric, target)
+  expect scaled.sheets.size <= plain.sheets.size
+  problems = plain.complaints.filter(each => not each.message.contains(" is rejected: "))
+  expect problems.all(each => scaled.complaints.has(each))
 }

@@ -5,14 +5,18 @@ import unicode/wrapping
 import ./checker { Accepted }
 import ./number { Number }
 import ./records { Kind, Recipe, Record }
+import ./scaling { Scaling }
 import ./schema
-import ./units { System }
+import ./units { Measure, System }
 
 const notes_width = 76.0
 const max_aligned_bytes = 200
 
 // A field and its heading.
 type Column = (Str, Str)
+
+// How a sheet's quantities are shown.
+data View { scaling: Scaling, system: System }
 
 const summary: [Column] = [
   ("TYPE", "Type"),
@@ -98,17 +102,18 @@ const left_out: [(Str, List<Text>)] = [
 
 pub fn render(accepted: Accepted, system: System) -> Text {
   recipe = accepted.recipe
-  name = shown(recipe.header, "NAME", system) else panic("an accepted recipe has a name")
+  view = View { scaling: accepted.scaling, system }
+  name = shown(recipe.header, "NAME", view) else panic("an accepted recipe has a name")
   title = printf.replace_control_chars(name)
-  style = facts(recipe.parts_of(:style), [("NAME", "Style")], system)
-  overview = style + facts([recipe.header], summary, system)
+  style = facts(recipe.parts_of(:style), [("NAME", "Style")], view)
+  overview = style + facts([recipe.header], summary, view)
   [
     "{title}\n{"=".repeat(unicode.display_width(title))}\n{unicode.format_table(overview, [])}",
-    section("Fermentables", listing(recipe, :fermentable, fermentable_columns, system)),
-    section("Hops", listing(recipe, :hop, hop_columns, system)),
-    section("Yeast", listing(recipe, :yeast, yeast_columns, system)),
-    section("Mash", unicode.format_table(facts(recipe.parts_of(:mash), mash_summary, system), [])),
-    section("Mash steps", listing(recipe, :mash_step, step_columns, system)),
+    section("Fermentables", listing(recipe, :fermentable, fermentable_columns, view)),
+    section("Hops", listing(recipe, :hop, hop_columns, view)),
+    section("Yeast", listing(recipe, :yeast, yeast_columns, view)),
+    section("Mash", unicode.format_table(facts(recipe.parts_of(:mash), mash_summary, view), [])),
+    section("Mash steps", listing(recipe, :mash_step, step_columns, view)),
     section("Notes", notes(recipe.header)),
     omissions(recipe.header),
   ]
@@ -117,14 +122,15 @@ pub fn render(accepted: Accepted, system: System) -> Text {
 }
 
 // Returns a field as the brewer reads it, or none if the record doesn't have it.
-fn shown(record: Record, tag: Str, system: System) -> Text? {
+fn shown(record: Record, tag: Str, view: View) -> Text? {
   claim (result is none) == (record.text(tag) is none)
-  claim if result is some(cell) { is_true_to(cell, record, tag, system) }
+  claim if result is some(cell) { is_true_to(cell, record, tag, view) }
 
   text = try record.text(tag)
   match schema.format_in(record, tag) {
     some(:quantity(measure)) => {
-      measure.show(Number.read(text) else panic("an accepted recipe's numbers can be read"), system)
+      stored = Number.read(text) else panic("an accepted recipe's numbers can be read")
+      measure.show(view.scaling.apply(record, tag, stored), view.system)
     }
     some(:choice(choices)) => {
       choices.first_where(choice => choice.equals_no_case_ascii(text))
@@ -135,48 +141,64 @@ fn shown(record: Record, tag: Str, system: System) -> Text? {
   }
 }
 
-// If the field is a quantity, the cell gives the number that's stored there.
-spec fn is_true_to(cell: Str, record: Record, tag: Str, system: System) -> Bool {
+// If the field is a quantity, the cell gives the number that's stored there, once it's scaled.
+spec fn is_true_to(cell: Str, record: Record, tag: Str, view: View) -> Bool {
   opaque
   stored_in = schema.stored_in(record, tag) else return true
   text = record.text(tag) else return false
-  Number.read(text) is some(stored) and units.is_faithful(cell, stored, stored_in, system)
+  Number.read(text) is some(stored)
+    and units.is_faithful(cell, view.scaling.apply(record, tag, stored), stored_in, view.system)
 }
 
 // Returns a heading and a value for each of these fields that's given.
-fn facts(records: [Record], columns: [Column], system: System) -> List<List<Text>> {
+fn facts(records: [Record], columns: [Column], view: View) -> List<List<Text>> {
   // Each line gives a value that the file has, so a missing one is never a zero.
   claim every row in result {
     any record in records {
-      any column in columns { is_fact_of(row, record, column, system) }
+      any column in columns { is_fact_of(row, record, column, view) }
     }
   }
 
   var rows = List<List<Text>>()
   for record in records {
     for (tag, heading) in columns {
-      if shown(record, tag, system) is some(value) { rows.push([heading, value]) }
+      if shown(record, tag, view) is some(value) {
+        rows.push([heading, value])
+        rows.append(lines_under(tag, view))
+      }
     }
   }
 
   rows
 }
 
-spec fn is_fact_of(row: [Text], record: Record, column: Column, system: System) -> Bool {
+// Returns the lines of the summary that say what a field was scaled from.
+fn lines_under(tag: Str, view: View) -> List<List<Text>> {
+  if tag == "BATCH_SIZE" and view.scaling.batch is some(batch) {
+    [
+      ["Scaled from", Measure.large_volume.show(batch.original, view.system)],
+      ["Scale factor", Measure.factor.show(batch.ratio(), view.system)],
+    ]
+  } else {
+    []
+  }
+}
+
+spec fn is_fact_of(row: [Text], record: Record, column: Column, view: View) -> Bool {
   (tag, heading) = column
   row.size == 2
     and row[0] == heading
     and record.fields.has(tag)
-    and is_true_to(row[1], record, tag, system)
+    and is_true_to(row[1], record, tag, view)
 }
 
 // A table of records of one kind. A column that none of them fills is left out.
-fn listing(recipe: Recipe, kind: Kind, all_columns: [Column], system: System) -> Text {
+fn listing(recipe: Recipe, kind: Kind, all_columns: [Column], view: View) -> Text {
   // What's laid out has a row for each of the recipe's records of this kind, in order.
   spec wanted = recipe.parts.filter(part => part.kind == kind)
   claim before lay_out(rows, _) {
     rows.size == 1 + wanted.size and every at, record in wanted {
-      is_row_of(rows[at + 1], record, filled(all_columns, wanted), system)
+      is_row_of(rows[at + 1], record, filled(all_columns, wanted), view)
     }
   }
 
@@ -188,9 +210,9 @@ fn listing(recipe: Recipe, kind: Kind, all_columns: [Column], system: System) ->
   var rows: List<List<Text>> = [columns.map(((_, heading)) => Text(heading))]
   for at, record in records {
     invariant rows.size == 1 + at
-    invariant every done in 0..at { is_row_of(rows[done + 1], records[done], columns, system) }
+    invariant every done in 0..at { is_row_of(rows[done + 1], records[done], columns, view) }
 
-    rows.push(row_of(record, columns, system))
+    rows.push(row_of(record, columns, view))
   }
 
   lay_out(rows, columns.map(((tag, _)) => alignment(kind, tag)))
@@ -209,10 +231,10 @@ fn lay_out(rows: [List<Text>], alignments: [Align]) -> Text {
   }
 }
 
-fn row_of(record: Record, columns: [Column], system: System) -> List<Text> {
-  claim is_row_of(result, record, columns, system)
+fn row_of(record: Record, columns: [Column], view: View) -> List<Text> {
+  claim is_row_of(result, record, columns, view)
 
-  columns.map(((tag, _)) => shown(record, tag, system) else "-")
+  columns.map(((tag, _)) => shown(record, tag, view) else "-")
 }
 
 spec fn filled(columns: [Column], records: [Record]) -> [Column] {
@@ -220,13 +242,13 @@ spec fn filled(columns: [Column], records: [Record]) -> [Column] {
 }
 
 // A missing value is a dash, and so never a zero.
-spec fn is_row_of(row: [Text], record: Record, columns: [Column], system: System) -> Bool {
+spec fn is_row_of(row: [Text], record: Record, columns: [Column], view: View) -> Bool {
   opaque
   row.size == columns.size and every at, column in columns {
     if record.text(column.0) is none {
       row[at] == "-"
     } else {
-      is_true_to(row[at], record, column.0, system)
+      is_true_to(row[at], record, column.0, view)
     }
   }
 }

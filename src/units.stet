@@ -44,6 +44,7 @@ pub table Measure | metric: Unit | us: Unit     | least: Bound | most: Bound? {
   grain_color     | :lovibond    | :lovibond    | 0            | none
   extract_color   | :srm         | :srm         | 0            | none
   gravity         | :plain       | :plain       | 0            | none
+  factor          | :plain       | :plain       | 0            | none
 }
 
 pub fn Measure.show(self, stored: Number, system: System) -> Text {
@@ -145,8 +146,17 @@ spec fn Unit.spells_in_full(self, text: [u8], steps: Int) -> Bool {
   text.ends_with(@suffix) and is_numeral(text[..text.size - @suffix.size], steps, @places)
 }
 
-// What BeerXML stores a number in.
-pub type StoredIn = kilograms | liters | celsius | minutes | percent | lovibond | srm | gravity
+// What BeerXML stores a number in. A ratio is worked out, and has no unit.
+pub type StoredIn =
+  | kilograms
+  | liters
+  | celsius
+  | minutes
+  | percent
+  | lovibond
+  | srm
+  | gravity
+  | ratio
 
 // The text gives the stored number in one of the system's units for it, rounded to its last digit.
 // What rounds to zero may be given as less than one step.
@@ -175,7 +185,7 @@ spec fn Unit.is_for(self, stored_in: StoredIn, system: System) -> Bool {
     (:percent, _) => @suffix == "%"
     (:lovibond, _) => @suffix == " °L"
     (:srm, _) => @suffix == " SRM"
-    (:gravity, _) => @suffix == ""
+    (:gravity | :ratio, _) => @suffix == ""
   }
 }
 
@@ -189,5 +199,6 @@ pub spec fn Measure.stored_in(self) -> StoredIn {
     :grain_color => :lovibond
     :extract_color => :srm
     :gravity => :gravity
+    :factor => :ratio
   }
 }

@@ -1,0 +1,23 @@
+// What the brewer wants each recipe scaled to, as it's given on the command line.
+import ./number { Number }
+import ./units { Unit }
+
+pub data Target { batch: BatchSize? = none }
+
+pub data BatchSize { written: Text, liters: Number } where liters.is_positive()
+
+pub BatchSize is Shown {
+  fn text(self) -> Text { @written }
+}
+
+pub BatchSize is FromText {
+  misfit = "must be a number above zero and then L or gal, such as 20L or 5.5gal"
+
+  fn read(written: Str) -> BatchSize? {
+    lower = written.lower_ascii()
+    (label, unit) = if lower.ends_with("gal") { ("gal", Unit.gallon) } else { ("l", Unit.liter) }
+    count = try Number.read((try lower.strip_suffix(label)).trim_suffix(" "))
+    liters = count.times(Number.fraction(unit.per, unit.times))
+    if liters.is_positive() { BatchSize { written, liters } } else { none }
+  }
+}

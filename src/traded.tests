@@ -1,0 +1,55 @@
+// The recipes in the owner's examples of scaling.
+import ./samples { fields }
+
+fn record(tag: Str, list: Str, inner: [Text] = []) -> Text {
+  "<{tag}>{fields("{list},VERSION=1")}{inner.join("")}</{tag}>"
+}
+
+fn list_of(tag: Str, lists: [Str]) -> Text {
+  "<{tag}S>{lists.map(list => record(tag, list)).join("")}</{tag}S>"
+}
+
+fn mash(steps: [Str]) -> Text {
+  record("MASH", "NAME=Single,GRAIN_TEMP=20", [list_of("MASH_STEP", steps)])
+}
+
+pub fn bitter() -> Text {
+  header =
+    "NAME=Bitter,TYPE=All Grain,BATCH_SIZE=20,BOIL_SIZE=25,BOIL_TIME=60,EFFICIENCY=75,OG=1.050"
+  record("RECIPE", header, [
+    list_of("FERMENTABLE", [
+      "NAME=Pale,TYPE=Grain,AMOUNT=4,YIELD=80,COLOR=3",
+      "NAME=Flaked maize,TYPE=Adjunct,AMOUNT=0.4,YIELD=80,COLOR=1",
+      "NAME=Cane sugar,TYPE=Sugar,AMOUNT=0.2,YIELD=100,COLOR=0",
+      "NAME=Cherries,TYPE=Adjunct,AMOUNT=1,YIELD=14,COLOR=3,ADD_AFTER_BOIL=true",
+    ]),
+    list_of("HOP", [
+      "NAME=Fuggle,ALPHA=5,AMOUNT=0.0305,USE=Boil,TIME=60",
+      "NAME=Goldings,ALPHA=5,AMOUNT=0.02,USE=Dry Hop,TIME=4320",
+    ]),
+    list_of("YEAST", ["NAME=Dry ale,TYPE=Ale,FORM=Dry,AMOUNT=0.0115,AMOUNT_IS_WEIGHT=TRUE"]),
+    mash([
+      "NAME=Rest,TYPE=Infusion,STEP_TEMP=66,STEP_TIME=60,INFUSE_AMOUNT=12",
+      "NAME=Mash out,TYPE=Temperature,STEP_TEMP=76,STEP_TIME=10",
+    ]),
+  ])
+}
+
+pub fn mild() -> Text {
+  header = "NAME=Mild,TYPE=Partial Mash,BATCH_SIZE=3,BOIL_SIZE=4,BOIL_TIME=60,EFFICIENCY=70"
+  record("RECIPE", header, [
+    list_of("FERMENTABLE", [
+      "NAME=Mild malt,TYPE=Grain,AMOUNT=0.3004,YIELD=80,COLOR=3",
+      "NAME=Light DME,TYPE=Dry Extract,AMOUNT=0.15,YIELD=95,COLOR=3",
+    ]),
+    list_of("HOP", ["NAME=Fuggle,ALPHA=5,AMOUNT=0.00444,USE=Boil,TIME=60"]),
+    list_of("YEAST", ["NAME=London,TYPE=Ale,FORM=Liquid,AMOUNT=0.03"]),
+    mash(["NAME=Rest,TYPE=Infusion,STEP_TEMP=66,STEP_TIME=60,INFUSE_AMOUNT=0.9"]),
+  ])
+}
+
+pub fn quick() -> Text {
+  header = "NAME=Quick,TYPE=Extract,BATCH_SIZE=10,BOIL_SIZE=5,BOIL_TIME=15"
+  grain = "NAME=Crystal,TYPE=Grain,AMOUNT=0.1,YIELD=80,COLOR=60"
+  record("RECIPE", header, [list_of("FERMENTABLE", [grain])])
+}
