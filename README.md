@@ -19,7 +19,7 @@ a wrong table or a file that can't be read, and 3 if the output couldn't be writ
 
 ## Scaling
 
-    tmp/main --batch 5.5gal examples/pale-ale.xml
+    tmp/main --batch 5.5gal --efficiency 65 examples/pale-ale.xml
 
 **`--batch SIZE`** scales each recipe to your batch. SIZE is a number above zero, then `L` or `gal` (US)
 in any case, with or without a space. The unit is required, and doesn't choose the units that are printed.
@@ -30,8 +30,16 @@ size is scaled in plain proportion, with no allowance for your own kettle's boil
 "Scaled from" has the file's size, and "Scale factor" has the factor, for the spices and finings that
 the sheet leaves out.
 
-Nothing else is scaled, and an amount is rounded only once, when it's printed. A recipe that would be
-scaled from a BATCH_SIZE of zero is rejected.
+**`--efficiency PERCENT`** adjusts each All Grain or Partial Mash recipe to your efficiency. PERCENT is a
+number from 10 to 100, and a `%` may follow it. It changes nothing in an Extract recipe.
+
+A recipe's *grain factor* is its EFFICIENCY divided by PERCENT. On top of any scale factor, that
+multiplies each fermentable whose TYPE is Grain or Adjunct, unless its ADD_AFTER_BOIL is TRUE, and the
+water that any mash step adds, so that the mash stays as thick. "Efficiency" then shows yours, and
+"Adjusted from" shows the file's.
+
+The two work alone or together. Nothing else is scaled, and an amount is rounded only once, when it's
+printed. A recipe that would be scaled from a BATCH_SIZE or an EFFICIENCY of zero is rejected.
 
 ## Required fields
 

@@ -1,5 +1,5 @@
 import ./samples { changed, listed, mash_with }
-import ./target { BatchSize }
+import ./target { BatchSize, Efficiency }
 
 fn messages(body: Str, header: Str = samples.header, target: Target = Target {}) -> List<Text> {
   match judge(samples.recipe(body, header), [], target) {
@@ -121,4 +121,25 @@ test "a batch size that's missing or unreadable is reported only as that" {
   header = changed(samples.header, "BATCH_SIZE", value)
   expect messages("", header).size == 1
   expect messages("", header, Target { batch: BatchSize.read("20L") }) == messages("", header)
+}
+
+fn scaled_messages(header: Str) -> List<Text> {
+  target = Target { batch: BatchSize.read("20L"), efficiency: Efficiency.read("70") }
+  messages(mash_with(samples.step), header, target)
+}
+
+test "both zeros of a mashed recipe are named" {
+  mashed = changed(samples.header, "TYPE", each("All Grain", "partial MASH"))
+  expect scaled_messages("{changed(mashed, "BATCH_SIZE", "0")},EFFICIENCY=0")
+    == ["BATCH_SIZE", "EFFICIENCY"].map(tag => {
+      "recipe 1 \"Ale\": {tag} is zero, so the recipe can't be scaled from it"
+    })
+}
+
+test "an efficiency adds no problem if it's missing, unreadable or not a mashed recipe's" {
+  header = each(
+    changed(changed(samples.header, "TYPE", "All Grain"), "EFFICIENCY", each(none, "", "0%", "-1")),
+    changed("{samples.header},EFFICIENCY=0", "TYPE", each(none, "Extract", "Other")),
+  )
+  expect scaled_messages(header) == messages(mash_with(samples.step), header)
 }

@@ -4,7 +4,7 @@ import io
 import system
 import ./report
 import ./requirements { Requirement }
-import ./target { BatchSize, Target }
+import ./target { BatchSize, Efficiency, Target }
 import ./units { System }
 import ./user_table
 
@@ -18,10 +18,16 @@ data Options {
   units: System = :metric,  // the units to print in
   further: List<cli.File>,  // a CSV table of further required fields: record,type,field
   batch: BatchSize?,        // scale every amount to this batch size, in L or US gal: 20L, 5.5gal
+  // adjust grain and mash water to this efficiency, from 10 to 100 (not for Extract recipes)
+  efficiency: Efficiency?,
 }
 
 Options is cli.Cli {
-  file as "FILE", units as "-u --units", further as "-r --require TABLE", batch as "--batch SIZE"
+  file as "FILE",
+  units as "-u --units",
+  further as "-r --require TABLE",
+  batch as "--batch SIZE",
+  efficiency as "--efficiency PERCENT"
 }
 
 // Messages quote the file, so their control characters are escaped.
@@ -37,7 +43,9 @@ fn main() -> u8 {
   claim result != 0 or cli.read<Options> failed _ or report.on_file returned _
   claim before report.on_file(_, _, shown_in, wanted) {
     any cli.read<Options>(_, _, _, _, _) returned asked {
-      shown_in == asked.units and wanted.batch == asked.batch
+      shown_in == asked.units
+        and wanted.batch == asked.batch
+        and wanted.efficiency == asked.efficiency
     }
   }
 
@@ -55,7 +63,8 @@ fn main() -> u8 {
     return io.report(exit_cannot_check, "beercheck: {e}")
   }
 
-  found = report.on_file(contents, further, options.units, Target { batch: options.batch })
+  target = Target { batch: options.batch, efficiency: options.efficiency }
+  found = report.on_file(contents, further, options.units, target)
   for complaint in found.complaints {
     complain(options.file.text(), complaint.line, complaint.message)
   }

@@ -291,3 +291,194 @@ test "a wrong SIZE exits with 2, before any recipe is checked" with scenarios {
     expect run.stderr.starts_with("beercheck: --batch") and not run.stderr.contains("-:1:")
   })
 }
+
+test "--efficiency adjusts what's mashed, and the mash's water" with scenarios {
+  stdout = """
+    Bitter
+    ======
+    Type              All Grain
+    Batch size        20.00 L
+    Boil size         25.00 L
+    Boil time         60 min
+    Efficiency        60.0%
+    Adjusted from     75.0%
+    Original gravity  1.050
+
+    Fermentables
+      Name            Amount  Type      Yield   Color  After boil
+      Pale          5.000 kg  Grain     80.0%  3.0 °L  -
+      Flaked maize  0.500 kg  Adjunct   80.0%  1.0 °L  -
+      Cane sugar    0.200 kg  Sugar    100.0%  0.0 °L  -
+      Cherries      1.000 kg  Adjunct   14.0%  3.0 °L  TRUE
+
+    Hops
+      Name      Amount  Use        Time  Alpha
+      Fuggle    30.5 g  Boil     60 min   5.0%
+      Goldings  20.0 g  Dry Hop     3 d   5.0%
+
+    Yeast
+      Name     Amount  Type  Form
+      Dry ale  11.5 g  Ale   Dry
+
+    Mash
+      Profile            Single
+      Grain temperature  20.0 °C
+
+    Mash steps
+      Name      Type         Temperature    Time  Add water
+      Rest      Infusion         66.0 °C  60 min    15.00 L
+      Mash out  Temperature      76.0 °C  10 min          -
+
+    """
+  with_tool(() => {
+    expect run_command("--efficiency 60 -", input: traded.bitter()) == CommandResult { stdout }
+  })
+}
+
+test "both options work together, and with the units" with scenarios {
+  stdout = """
+    Bitter
+    ======
+    Type              All Grain
+    Batch size        5.00 gal
+    Scaled from       5.28 gal
+    Scale factor      0.946
+    Boil size         6.25 gal
+    Boil time         60 min
+    Efficiency        62.5%
+    Adjusted from     75.0%
+    Original gravity  1.050
+
+    Fermentables
+      Name            Amount  Type      Yield   Color  After boil
+      Pale          10.01 lb  Grain     80.0%  3.0 °L  -
+      Flaked maize   1.00 lb  Adjunct   80.0%  1.0 °L  -
+      Cane sugar     0.42 lb  Sugar    100.0%  0.0 °L  -
+      Cherries       2.09 lb  Adjunct   14.0%  3.0 °L  TRUE
+
+    Hops
+      Name       Amount  Use        Time  Alpha
+      Fuggle    1.02 oz  Boil     60 min   5.0%
+      Goldings  0.67 oz  Dry Hop     3 d   5.0%
+
+    Yeast
+      Name      Amount  Type  Form
+      Dry ale  0.38 oz  Ale   Dry
+
+    Mash
+      Profile            Single
+      Grain temperature  68.0 °F
+
+    Mash steps
+      Name      Type         Temperature    Time  Add water
+      Rest      Infusion        150.8 °F  60 min   14.40 qt
+      Mash out  Temperature     168.8 °F  10 min          -
+
+    """
+  with_tool(() => {
+    scenarios.write_file("bitter.xml", traded.bitter())
+    expect run_command("--units us --batch '5 Gal' --efficiency 62.5% bitter.xml")
+      == CommandResult { stdout }
+  })
+}
+
+test "each recipe has its own factors, and an Extract one has no grain factor" with scenarios {
+  input = "<RECIPES>{traded.mild()}{traded.kit()}{traded.quick()}</RECIPES>"
+  stdout = """
+    Mild
+    ====
+    Type           Partial Mash
+    Batch size     10.00 L
+    Scaled from    3.00 L
+    Scale factor   3.333
+    Boil size      13.33 L
+    Boil time      60 min
+    Efficiency     56.0%
+    Adjusted from  70.0%
+
+    Fermentables
+      Name         Amount  Type         Yield   Color
+      Mild malt  1.252 kg  Grain        80.0%  3.0 °L
+      Light DME  0.500 kg  Dry Extract  95.0%  3.0 °L
+
+    Hops
+      Name    Amount  Use     Time  Alpha
+      Fuggle  14.8 g  Boil  60 min   5.0%
+
+    Yeast
+      Name      Amount  Type  Form
+      London  100.0 mL  Ale   Liquid
+
+    Mash
+      Profile            Single
+      Grain temperature  20.0 °C
+
+    Mash steps
+      Name  Type      Temperature    Time  Add water
+      Rest  Infusion      66.0 °C  60 min     3.75 L
+
+    Kit
+    ===
+    Type          Extract
+    Batch size    10.00 L
+    Scaled from   25.00 L
+    Scale factor  0.400
+    Boil size     4.00 L
+    Boil time     30 min
+    Efficiency    0.0%
+
+    Fermentables
+      Name       Amount  Type     Yield    Color
+      Syrup    1.200 kg  Extract  80.0%  3.0 SRM
+      Crystal  0.100 kg  Grain    80.0%  60.0 °L
+
+    Hops
+      Name  Amount  Use     Time  Alpha
+      Saaz  <0.1 g  Boil  60 min   5.0%
+
+    Quick
+    =====
+    Type          Extract
+    Batch size    10.00 L
+    Scaled from   10.00 L
+    Scale factor  1.000
+    Boil size     5.00 L
+    Boil time     15 min
+
+    Fermentables
+      Name       Amount  Type   Yield    Color
+      Crystal  0.100 kg  Grain  80.0%  60.0 °L
+
+    """
+  with_tool(() => {
+    expect run_command("--batch 10l --efficiency 56 -", input: input) == CommandResult { stdout }
+  })
+}
+
+test "--efficiency rejects a mashed recipe whose own is zero" with scenarios {
+  input = traded.mild().replace("<EFFICIENCY>70", "<EFFICIENCY>0")
+  with_tool(() => {
+    expect run_command("--efficiency 70 -", input: input) == rejection([
+      `-:1: recipe 1 "Mild": EFFICIENCY is zero, so the recipe can't be scaled from it`,
+      `-:1: recipe 1 "Mild" is rejected: 1 problem`,
+    ])
+    expect run_command(each("-", "--batch 20L -"), input: input).exit_code == 0
+  })
+}
+
+test "a wrong PERCENT exits with 2, before any recipe is checked" with scenarios {
+  with_tool(() => {
+    run = run_command(
+      "--efficiency {each("0.65", "101", "-65%")} -",
+      input: each(traded.quick(), "malt"),
+    )
+    expect run.exit_code == 2 and run.stdout == ""
+    expect run.stderr.starts_with("beercheck: --efficiency") and not run.stderr.contains("-:1:")
+  })
+}
+
+test "the help has both scaling options" with scenarios {
+  with_tool(() => {
+    expect run_command("--help").stdout.contains(each("--batch SIZE", "--efficiency PERCENT"))
+  })
+}

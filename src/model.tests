@@ -35,25 +35,30 @@ pub fn label_of(record: Draft, position: Int) -> Text {
   label
 }
 
-// The batch size that the brewer asks for, in billionths of a liter.
-pub data Wish { batch: Int? = none }
+// What the brewer asks for, in billionths of a liter and millionths of a percent.
+pub data Wish { batch: Int? = none, efficiency: Int? = none }
 
 // The fields of a complete recipe that reject it, since it can't be scaled from zero.
 pub fn zeros(header: Draft, wish: Wish) -> List<Text> {
   var tags = List<Text>()
   if wish.batch is not none { tags.push("BATCH_SIZE") }
+  if wish.efficiency is not none and header.is_mashed() { tags.push("EFFICIENCY") }
   tags.filter(tag => millionths_in(header, tag) == 0)
 }
 
 // A numerator and a denominator.
 type Factor = (Int, Int)
 
-data View { in_us_units: Bool, scale_factor: Factor? = none }
+data View { in_us_units: Bool, scale_factor: Factor? = none, grain_factor: Factor? = none }
 
 // The sheet's lines that aren't blank, with single spaces.
 pub fn sheet(recipe: DraftRecipe, in_us_units: Bool, wish: Wish = Wish {}) -> List<Text> {
   scale_factor = wish.batch.map(size => (size, 1000 * millionths_in(recipe.header, "BATCH_SIZE")))
-  view = View { in_us_units, scale_factor }
+  var view = View { in_us_units, scale_factor }
+  if recipe.header.is_mashed() and wish.efficiency is some(percent) {
+    view.grain_factor = (millionths_in(recipe.header, "EFFICIENCY"), percent)
+  }
+
   name = recipe.header.values["NAME"]
   var lines: List<Text> = [name, "=".repeat(name.size)]
   lines += facts(recipe.header, view)
@@ -79,6 +84,10 @@ fn fact_lines(record: Draft, field: Field, view: View) -> List<Text> {
   original = cell(record, field, View { in_us_units: view.in_us_units })
   if field.tag == "BATCH_SIZE" and view.scale_factor is some(factor) {
     return [line, "Scaled from {original}", "Scale factor {quantity(1_000_000, "", [factor])}"]
+  }
+
+  if field.tag == "EFFICIENCY" and view.grain_factor is some((_, percent)) {
+    return ["Efficiency {quantity(percent, "%", [])}", "Adjusted from {original}"]
   }
 
   [line]
@@ -107,17 +116,21 @@ fn cell(record: Draft, field: Field, view: View) -> Text {
     else => if view.in_us_units { us } else { metric }
   }
 
-  quantity(millionths_in(record, field.tag), unit, factors_of(field.tag, view))
+  quantity(millionths_in(record, field.tag), unit, factors_of(record, field.tag, view))
 }
 
 pub fn millionths_in(record: Draft, tag: Str) -> Int {
   record.values[tag].replace(".", "").to_int() else panic("a draft's numbers have six places")
 }
 
-fn factors_of(tag: Str, view: View) -> List<Factor> {
+fn factors_of(record: Draft, tag: Str, view: View) -> List<Factor> {
   var factors = List<Factor>()
   is_amount = tag.ends_with("AMOUNT") or tag.ends_with("_SIZE")
   if is_amount and view.scale_factor is some(factor) { factors.push(factor) }
+  is_grain = record.says("TYPE", "Grain") or record.says("TYPE", "Adjunct")
+  is_in_mash =
+    record.kind == "MASH_STEP" or (is_grain and not record.says("ADD_AFTER_BOIL", "TRUE"))
+  if is_amount and is_in_mash and view.grain_factor is some(factor) { factors.push(factor) }
   factors
 }
 

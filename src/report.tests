@@ -3,7 +3,7 @@ import random { Rng }
 import ./drafts
 import ./model
 import ./samples { fields, recipe_xml }
-import ./target { BatchSize }
+import ./target { BatchSize, Efficiency }
 import ./user_table
 
 fn single_spaced(text: Str) -> List<Text> {
@@ -194,6 +194,12 @@ fn any_target(edit rng: Rng) -> (Target, model.Wish) {
     wish.batch = count * billionths
   }
 
+  if rng.below(4) > 0 {
+    tenths = 100 + rng.below(901)
+    target.efficiency = Efficiency.read("{tenths / 10}.{tenths % 10}")
+    wish.efficiency = tenths * 100_000
+  }
+
   (target, wish)
 }
 
@@ -227,4 +233,20 @@ test "scaling lets no rejected recipe through, and hides none of its problems" (
   expect scaled.sheets.size <= plain.sheets.size
   problems = plain.complaints.filter(each => not each.message.contains(" is rejected: "))
   expect problems.all(each => scaled.complaints.has(each))
+}
+
+test "scaling to a recipe's own size and efficiency only adds lines" (seed: u64, system: System) {
+  var rng = random.new(seed)
+  var recipe = drafts.complete_recipe(edit rng)
+  liters = "{1 + rng.below(1_000_000_000)}e-7"
+  percent = "{10 + rng.below(90)}.{rng.below(1_000_000)}"
+  recipe.header.values["BATCH_SIZE"] = liters
+  recipe.header.values["EFFICIENCY"] = percent
+  target = Target { batch: BatchSize.read("{liters}L"), efficiency: Efficiency.read(percent) }
+
+  plain = single_spaced(on_file(drafts.file_of([recipe]), [], system).sheets[0])
+  scaled = single_spaced(on_file(drafts.file_of([recipe]), [], system, target).sheets[0])
+  added = ["Scaled from ", "Scale factor 1.000", "Adjusted from "]
+  expect scaled.filter(line => not added.any(start => line.starts_with(start))) == plain
+  expect scaled.size - plain.size == if recipe.header.is_mashed() { 3 } else { 2 }
 }

@@ -179,6 +179,8 @@ fn lines_under(tag: Str, view: View) -> List<List<Text>> {
       ["Scaled from", Measure.large_volume.show(batch.original, view.system)],
       ["Scale factor", Measure.factor.show(batch.ratio(), view.system)],
     ]
+  } else if tag == "EFFICIENCY" and view.scaling.efficiency is some(efficiency) {
+    [["Adjusted from", Measure.yield.show(efficiency.original, view.system)]]
   } else {
     []
   }

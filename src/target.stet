@@ -2,7 +2,7 @@
 import ./number { Number }
 import ./units { Unit }
 
-pub data Target { batch: BatchSize? = none }
+pub data Target { batch: BatchSize? = none, efficiency: Efficiency? = none }
 
 pub data BatchSize { written: Text, liters: Number } where liters.is_positive()
 
@@ -19,5 +19,22 @@ pub BatchSize is FromText {
     count = try Number.read((try lower.strip_suffix(label)).trim_suffix(" "))
     liters = count.times(Number.fraction(unit.per, unit.times))
     if liters.is_positive() { BatchSize { written, liters } } else { none }
+  }
+}
+
+pub data Efficiency { written: Text, percent: Number } where percent.is_positive()
+
+pub Efficiency is Shown {
+  fn text(self) -> Text { @written }
+}
+
+pub Efficiency is FromText {
+  misfit = "must be a percentage from 10 to 100, such as 65 or 72.5%"
+
+  // The lower limit catches a fraction, such as 0.65.
+  fn read(written: Str) -> Efficiency? {
+    percent = try Number.read(written.trim_suffix("%"))
+    if percent.compare(10) < 0 or percent.compare(100) > 0 { return none }
+    Efficiency { written, percent }
   }
 }

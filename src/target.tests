@@ -15,3 +15,11 @@ test "a batch size needs a number above zero, and its unit" {
     is none
   expect BatchSize.read(each("L", " gal", "1,5L", "infL", "1e999999999L", "20  L", " 20L")) is none
 }
+
+test "an efficiency is from 10 to 100, with or without its sign" {
+  percent = each("10", "62.5", "100", "100.000")
+  expect Efficiency.read("{percent}{each("", "%")}")?.percent == Number.read(percent)
+  expect Efficiency.read(each("0.65", "0.65%", "9.9999999999999999999", "100.001", "0", "-65"))
+    is none
+  expect Efficiency.read(each("", "%", "65%%", "%65", "65 %", "65L", "6,5", "NaN")) is none
+}

@@ -48,6 +48,17 @@ pub fn mild() -> Text {
   ])
 }
 
+pub fn kit() -> Text {
+  header = "NAME=Kit,TYPE=Extract,BATCH_SIZE=25,BOIL_SIZE=10,BOIL_TIME=30,EFFICIENCY=0"
+  record("RECIPE", header, [
+    list_of("FERMENTABLE", [
+      "NAME=Syrup,TYPE=Extract,AMOUNT=3,YIELD=80,COLOR=3",
+      "NAME=Crystal,TYPE=Grain,AMOUNT=0.25,YIELD=80,COLOR=60",
+    ]),
+    list_of("HOP", ["NAME=Saaz,ALPHA=5,AMOUNT=0.0001,USE=Boil,TIME=60"]),
+  ])
+}
+
 pub fn quick() -> Text {
   header = "NAME=Quick,TYPE=Extract,BATCH_SIZE=10,BOIL_SIZE=5,BOIL_TIME=15"
   grain = "NAME=Crystal,TYPE=Grain,AMOUNT=0.1,YIELD=80,COLOR=60"

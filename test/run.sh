@@ -38,6 +38,8 @@ untimed='<NAME>Saaz</NAME><VERSION>1</VERSION><ALPHA>3.5</ALPHA><AMOUNT>0.05</AM
 write_recipe 50000 "$untimed<TIME>60</TIME>" > complete.xml
 expect_exit 0 "$PROGRAM" --units us complete.xml
 expect_count out '1.76 oz' 50000
+expect_exit 0 "$PROGRAM" --batch '10 gal' --efficiency 60% complete.xml
+expect_count out '94.6 g' 50000
 
 write_recipe 50000 "$untimed" > incomplete.xml
 expect_exit 1 "$PROGRAM" incomplete.xml
