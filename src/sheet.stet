@@ -152,10 +152,14 @@ spec fn is_true_to(cell: Str, record: Record, tag: Str, view: View) -> Bool {
 
 // Returns a heading and a value for each of these fields that's given.
 fn facts(records: [Record], columns: [Column], view: View) -> List<List<Text>> {
-  // Each line gives a value that the file has, so a missing one is never a zero.
+  // Each line gives a value that the file has, or says how that was scaled, so a missing one is
+  // never a zero.
   claim every row in result {
     any record in records {
-      any column in columns { is_fact_of(row, record, column, view) }
+      any column in columns {
+        is_fact_of(row, record, column, view)
+          or (record.fields.has(column.0) and is_line_under(row, column.0, view))
+      }
     }
   }
 
@@ -174,6 +178,8 @@ fn facts(records: [Record], columns: [Column], view: View) -> List<List<Text>> {
 
 // Returns the lines of the summary that say what a field was scaled from.
 fn lines_under(tag: Str, view: View) -> List<List<Text>> {
+  claim every row in result { is_line_under(row, tag, view) }
+
   if tag == "BATCH_SIZE" and view.scaling.batch is some(batch) {
     [
       ["Scaled from", Measure.large_volume.show(batch.original, view.system)],
@@ -183,6 +189,20 @@ fn lines_under(tag: Str, view: View) -> List<List<Text>> {
     [["Adjusted from", Measure.yield.show(efficiency.original, view.system)]]
   } else {
     []
+  }
+}
+
+spec fn is_line_under(row: [Text], tag: Str, view: View) -> Bool {
+  opaque
+  if row.size != 2 { return false }
+  match (tag, row[0]) {
+    ("BATCH_SIZE", "Scaled from") => view.scaling.batch is some(batch)
+      and units.is_faithful(row[1], batch.original, :liters, view.system)
+    ("BATCH_SIZE", "Scale factor") => view.scaling.batch is some(batch)
+      and units.is_faithful(row[1], batch.wanted.over(batch.original), :ratio, view.system)
+    ("EFFICIENCY", "Adjusted from") => view.scaling.efficiency is some(efficiency)
+      and units.is_faithful(row[1], efficiency.original, :percent, view.system)
+    else => false
   }
 }
 
