@@ -87,14 +87,17 @@ crash. An *item* is a grain, a hop, a yeast or a mash step.
 | A recipe is rejected if an item's name, type, amount, alpha, use, time or step temperature stands directly in a list, such as MASH_STEPS. | Other loose fields, and unknown records in a list. |
 | In an accepted recipe, every record has each field that the built-in requirements and your parsed table ask of its type, in any letter case. Separately, each hop has a name, an alpha, an amount, a use and a time, each step a name, a type, a temperature and a time, and each infusion its water. | That the rest of the built-in requirements match the table above. |
 | A table that isn't refused gives as many requirements as it has rows below its header. | What each row means, and joining several tables. |
-| A rejection lists every missing field, with its record. | Naming the record, and printing that list. |
-| A recipe is accepted exactly when nothing is missing or misplaced, and the check of values objects to none. | Which values that check allows. |
+| A rejection lists every missing field, and each zero that the recipe would be scaled from, with its record. | Naming the record, and printing that list. |
+| A recipe is accepted exactly when nothing is missing or misplaced, the check of values objects to none, and it wouldn't be scaled from zero. So scaling lets no rejected recipe through. | Which values that check allows. |
 | There's a sheet for each accepted recipe. After a rejected one, or a record outside any recipe, the exit code isn't 0. | Printing the sheets, and which code it is. |
-| A table of items has a row for each one of its kind, in order, with a dash for a missing value. Every row is handed to the library's formatter, once and in order, whether the table is lined up or has a cell too long for that, and the table is just what comes back. A summary line is only given for a value that the file has. | Which tables, columns and summary lines a sheet has, which of the two layouts a table gets, the formatter itself, and putting the sheet together. |
-| A quantity's text is the file's number to within half a last digit, by the legal pound and gallon, with the label of a unit that suits its field and the system that you asked for. What rounds to zero may instead be given as, say, `<0.01 oz`. | Splitting a number into its sign, digits and exponent. Parsing the command line. The choice among suitable units, such as pounds or ounces, the count of places, ties, and when `<` is used. |
+| Scaled or not, a table of items has a row for each one of its kind, in order, with a dash for a missing value. Every row is handed to the library's formatter, once and in order, whether the table is lined up or has a cell too long for that, and the table is just what comes back. A summary line is only given for a value that the file has, or to say how that was scaled. | Which tables, columns and summary lines a sheet has, which of the two layouts a table gets, the formatter itself, and putting the sheet together. |
+| A quantity's text is the file's number, after any scaling, to within half a last digit, by the legal pound and gallon, with the label of a unit that suits its field and the system that you asked for. What rounds to zero may instead be given as, say, `<0.01 oz`. | Splitting a number into its sign, digits and exponent. Parsing the command line. The choice among suitable units, such as pounds or ounces, the count of places, ties, and when `<` is used. |
+| Before that one rounding, every weight and volume is the stored one times exactly its recipe's scale factor, and its grain factor where that applies. An adjusted efficiency is yours, and no other number changes. "Scaled from", "Scale factor" and "Adjusted from" give what they say. | Reading SIZE and PERCENT, including SIZE's gallons. That those three lines appear, and where. |
+| Before rounding, no number changes without the two options, no amount changes when a recipe is scaled to its own size and efficiency, and no item's amount is scaled to zero. | That the printed text then stays the same too. |
 
 Decoding the file and reading its XML are only tested. The tests also compare whole sheets and
 rejections with a separate model (src/model.tests), on made-up recipes and tables.
 
-Checked at run time: a number or a choice that's about to be printed can be read. If a bug let a bad
-one through, the command would stop rather than print a zero.
+Checked at run time: a number or a choice that's about to be printed can be read, and a size or an
+efficiency that's scaled from is above zero. If a bug let a bad one through, the command would stop
+rather than print a zero.

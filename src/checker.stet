@@ -53,11 +53,17 @@ pub fn judge(take recipe: Recipe, further: [Requirement], target: Target = Targe
       and every part in given.parts { is_complete(part, rules) }
   }
 
+  // It's scaled from its own size and efficiency, to the brewer's.
+  claim if result is :accepted(accepted) { accepted.scaling.is_for(given.header, target) }
+
   // A rejection names each missing field of each record.
   claim if result is :rejected(problems) {
     names_gaps(problems, given.header, rules)
       and every part in given.parts { names_gaps(problems, part, rules) }
   }
+
+  // It also names each zero that the recipe can't be scaled from.
+  claim if result is :rejected(problems) { names_zeros(problems, given.header, target) }
 
   // Nothing is rejected without cause, and nothing is accepted in spite of one.
   claim (result is :accepted(_)) == is_acceptable(given, further, target)
@@ -66,6 +72,7 @@ pub fn judge(take recipe: Recipe, further: [Requirement], target: Target = Targe
   var problems = problems_of(recipe.header, all) + scaling_problems(recipe.header, target)
   for at, part in recipe.parts {
     invariant names_gaps(problems, recipe.header, all)
+    invariant names_zeros(problems, recipe.header, target)
     invariant every done in recipe.parts[..at] { names_gaps(problems, done, all) }
     invariant problems.is_empty()
       == (is_sound(recipe.header, all)
@@ -94,6 +101,10 @@ pub spec fn is_acceptable(recipe: Recipe, further: [Requirement], target: Target
     and every part in recipe.parts { is_sound(part, rules) }
 }
 
+pub proof fn scaling_lets_nothing_through(recipe: Recipe, further: [Requirement], target: Target) {
+  claim if is_acceptable(recipe, further, target) { is_acceptable(recipe, further, Target {}) }
+}
+
 spec fn is_scalable(header: Record, target: Target) -> Bool {
   scaling.zero_fields(header, target).is_empty()
 }
@@ -117,6 +128,14 @@ spec fn names(problem: Problem, record: Record, tag: Str) -> Bool {
     and problem.subject == record.label()
     and problem.fault is :missing(rule)
     and rule.tag == tag
+}
+
+spec fn names_zeros(problems: [Problem], header: Record, target: Target) -> Bool {
+  every tag in scaling.zero_fields(header, target) {
+    any problem in problems {
+      problem.subject == header.label() and problem.fault is :unscalable(named) and named == tag
+    }
+  }
 }
 
 pub fn stray_problem(stray: Stray) -> Problem {

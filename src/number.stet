@@ -46,6 +46,14 @@ pub fn Number.compare(self, other: Bound) -> Int {
   @numerator.mul_int(100).compare(@denominator.mul_int(other.units))
 }
 
+pub spec fn Number.top(self) -> Int { @numerator.value() }
+pub spec fn Number.bottom(self) -> Int { @denominator.value() }
+
+// Fractions aren't reduced, so `==` can tell equal values apart.
+pub spec fn Number.has_value_of(self, other: Number) -> Bool {
+  @top() * other.bottom() == other.top() * @bottom()
+}
+
 pub fn Number.fraction(numerator: Int, denominator: Int) -> Number {
   require denominator > 0
 
@@ -55,6 +63,8 @@ pub fn Number.fraction(numerator: Int, denominator: Int) -> Number {
 pub fn Number.is_positive(self) -> Bool { not @numerator.negative and not @numerator.is_zero() }
 
 pub fn Number.times(self, factor: Number) -> Number {
+  claim result.top() == @top() * factor.top() and result.bottom() == @bottom() * factor.bottom()
+
   Number {
     numerator: @numerator.mul(factor.numerator),
     denominator: @denominator.mul(factor.denominator),
@@ -63,6 +73,7 @@ pub fn Number.times(self, factor: Number) -> Number {
 
 pub fn Number.over(self, divisor: Number) -> Number {
   require divisor.is_positive()
+  claim result.top() == @top() * divisor.bottom() and result.bottom() == @bottom() * divisor.top()
 
   Number {
     numerator: @numerator.mul(divisor.denominator),

@@ -1,6 +1,7 @@
 // Scales a recipe's amounts to the brewer's own batch and efficiency. Nothing is rounded here.
 import ./number { Number }
 import ./records { Record }
+import ./schema
 import ./target { Target }
 
 // What a recipe was written for, and what the brewer wants instead.
@@ -12,6 +13,10 @@ pub data Scaling { batch: Change?, efficiency: Change? }
 
 // Returns the fields of a recipe's header that it would be scaled from, but that are zero.
 pub fn zero_fields(header: Record, target: Target) -> List<Text> {
+  claim result.has("BATCH_SIZE") == (target.batch is not none and is_zero(header, "BATCH_SIZE"))
+  claim result.has("EFFICIENCY") == (is_adjusted(header, target) and is_zero(header, "EFFICIENCY"))
+  claim every tag in result { tag is "BATCH_SIZE" | "EFFICIENCY" }
+
   var tags = List<Text>()
   if target.batch is not none and is_zero(header, "BATCH_SIZE") { tags.push("BATCH_SIZE") }
   if target.efficiency is not none and is_mashed(header) and is_zero(header, "EFFICIENCY") {
@@ -26,6 +31,10 @@ fn is_mashed(header: Record) -> Bool {
 }
 
 fn is_zero(header: Record, tag: Str) -> Bool {
+  // What's missing or unreadable isn't zero.
+  claim result
+    == (header.text(tag) is some(text) and Number.read(text) is some(given) and given.top() == 0)
+
   number_in(header, tag) is some(stored) and stored.numerator.is_zero()
 }
 
@@ -33,6 +42,8 @@ fn number_in(header: Record, tag: Str) -> Number? { Number.read(try header.text(
 
 // The header has to be that of a recipe with no problems.
 pub fn Scaling.new(header: Record, target: Target) -> Scaling {
+  claim result.is_for(header, target)
+
   batch = target.batch.map(size => change_of(header, "BATCH_SIZE", size.liters))
   if not is_mashed(header) { return Scaling { batch, efficiency: none } }
   efficiency = target.efficiency.map(own => change_of(header, "EFFICIENCY", own.percent))
@@ -48,6 +59,8 @@ pub fn Change.ratio(self) -> Number { @wanted.over(@original) }
 
 // Returns the number to print for a field that holds `stored`.
 pub fn Scaling.apply(self, record: Record, tag: Str, take stored: Number) -> Number {
+  claim @gives(result, record, tag, old stored)
+
   if @batch is some(batch) and follows_batch(record, tag) { stored = stored.times(batch.ratio()) }
   efficiency = @efficiency else return stored
   if record.kind == :recipe and tag == "EFFICIENCY" { return efficiency.wanted }
@@ -72,4 +85,96 @@ fn follows_efficiency(record: Record, tag: Str) -> Bool {
     :mash_step => tag == "INFUSE_AMOUNT"
     :recipe | :style | :hop | :yeast | :mash => false
   }
+}
+
+// The rest of this file is for its claims. It doesn't use the tests above of what's scaled, so that
+// a slip in one is caught.
+
+spec fn is_adjusted(header: Record, target: Target) -> Bool {
+  target.efficiency is not none
+    and (header.declares("TYPE", "All Grain") or header.declares("TYPE", "Partial Mash"))
+}
+
+// There's a change for just the options that apply, from this recipe's number to the brewer's.
+pub spec fn Scaling.is_for(self, header: Record, target: Target) -> Bool {
+  opaque
+  is_batch_right = match @batch {
+    none => target.batch is none
+    some(change) => change.is_from(header, "BATCH_SIZE") and target.batch?.liters == change.wanted
+  }
+
+  is_batch_right and match @efficiency {
+    none => not is_adjusted(header, target)
+    some(change) => is_adjusted(header, target)
+      and change.is_from(header, "EFFICIENCY")
+      and target.efficiency?.percent == change.wanted
+  }
+}
+
+spec fn Change.is_from(self, header: Record, tag: Str) -> Bool {
+  header.text(tag) is some(text) and Number.read(text) == @original
+}
+
+// An adjusted efficiency is the brewer's. Any other number is the stored one times its factors.
+spec fn Scaling.gives(self, scaled: Number, record: Record, tag: Str, stored: Number) -> Bool {
+  if record.kind == :recipe and tag == "EFFICIENCY" and @efficiency is some(change) {
+    return scaled == change.wanted
+  }
+
+  (scale_top, scale_bottom) = @scale_factor(record, tag)
+  (grain_top, grain_bottom) = @grain_factor(record, tag)
+  scaled.top() == stored.top() * scale_top * grain_top
+    and scaled.bottom() == stored.bottom() * scale_bottom * grain_bottom
+}
+
+// SIZE / BATCH_SIZE for every weight and volume, and 1 for anything else.
+spec fn Scaling.scale_factor(self, record: Record, tag: Str) -> (Int, Int) {
+  if schema.stored_in(record, tag) is some(:kilograms | :liters) and @batch is some(change) {
+    quotient(change.wanted, change.original)
+  } else {
+    (1, 1)
+  }
+}
+
+// EFFICIENCY / PERCENT for what goes into the mash, and 1 for anything else.
+spec fn Scaling.grain_factor(self, record: Record, tag: Str) -> (Int, Int) {
+  is_in_mash = match (record.kind, tag) {
+    (:fermentable, _) if record.declares("ADD_AFTER_BOIL", "TRUE") => false
+    (:fermentable, "AMOUNT") =>
+      record.declares("TYPE", "Grain") or record.declares("TYPE", "Adjunct")
+    (:mash_step, _) => schema.stored_in(record, tag) is some(:liters)
+    else => false
+  }
+
+  if is_in_mash and @efficiency is some(change) {
+    quotient(change.original, change.wanted)
+  } else {
+    (1, 1)
+  }
+}
+
+spec fn quotient(a: Number, b: Number) -> (Int, Int) {
+  (a.top() * b.bottom(), a.bottom() * b.top())
+}
+
+pub proof fn nothing_changes_without_options(record: Record, tag: Str, stored: Number) {
+  claim Scaling { batch: none, efficiency: none }.apply(record, tag, stored) == stored
+}
+
+pub proof fn own_values_change_no_amount(
+  scaling: Scaling,
+  record: Record,
+  tag: Str,
+  stored: Number,
+) {
+  require if scaling.batch is some(change) { change.wanted.has_value_of(change.original) }
+  require if scaling.efficiency is some(change) { change.wanted.has_value_of(change.original) }
+  require tag != "EFFICIENCY"  // That isn't an amount, and is replaced rather than multiplied.
+  claim scaling.apply(record, tag, stored).has_value_of(stored)
+}
+
+// However small the batch, no ingredient is scaled away. Nor does one come from nothing.
+pub proof fn only_zero_becomes_zero(scaling: Scaling, record: Record, tag: Str, stored: Number) {
+  require record.kind != :recipe
+  claim (scaling.apply(record, tag, stored).top() > 0) == (stored.top() > 0)
 }

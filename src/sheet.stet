@@ -101,6 +101,10 @@ const left_out: [(Str, List<Text>)] = [
 ]
 
 pub fn render(accepted: Accepted, system: System) -> Text {
+  // Every number on the sheet is scaled as this recipe is to be.
+  claim before shown(_, _, used) { used.scaling == accepted.scaling }
+  claim before lines_under(_, used) { used.scaling == accepted.scaling }
+
   recipe = accepted.recipe
   view = View { scaling: accepted.scaling, system }
   name = shown(recipe.header, "NAME", view) else panic("an accepted recipe has a name")
