@@ -71,8 +71,6 @@ pub fn judge(take recipe: Recipe, further: [Requirement], target: Target = Targe
   all = requirements.standard + further
   var problems = problems_of(recipe.header, all) + scaling_problems(recipe.header, target)
   for at, part in recipe.parts {
-    invariant names_gaps(problems, recipe.header, all)
-    invariant names_zeros(problems, recipe.header, target)
     invariant every done in recipe.parts[..at] { names_gaps(problems, done, all) }
     invariant problems.is_empty()
       == (is_sound(recipe.header, all)
