@@ -50,7 +50,7 @@ None.
 - A tie rounds away from zero. Apart from a temperature, a quantity that isn't zero but would round to
   it is printed as, say, `<0.01 oz`.
 - SIZE and PERCENT take a number as a file writes it, so `.5gal` and `2e1L` will do. The only space
-  allowed is a single one before SIZE's unit.
+  allowed is a single one before SIZE's unit. If an option is repeated, only its last value is read.
 - A recipe whose TYPE is missing or unknown gets no complaint about an EFFICIENCY of zero.
 - A file's EFFICIENCY is always a percentage, so one of 0.75 is adjusted from 0.75%.
 - A table with a mistake stops the run before any recipe is checked. A misspelled field isn't a mistake
