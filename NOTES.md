@@ -1,12 +1,17 @@
 # Notes
 
 ## Open questions
-None.
+- Should `--allow-missing` ever excuse a hop or a mash step? Its ticket says that a recipe isn't rejected
+  because "one of its records" lacks the field, but SPEC.md and rule 1 say that such a hop or step must
+  reject it, and the ticket names neither. Rule 1 is kept. So allowing AMOUNT excuses only a fermentable
+  or a yeast, and ALPHA, TIME, STEP_TEMP, STEP_TIME and INFUSE_AMOUNT are taken as FIELD but excuse nothing.
 
 ## Rules that must always hold
 1. A recipe is never printed if one of its hops or mash steps lacks a field that its type requires.
-2. When my recipe is rejected, I'm told each record and each field that's missing.
-3. My table of required fields only adds to BeerXML's, and none of its rows is silently ignored.
+2. When my recipe is rejected, I'm told each record and each field that's missing, apart from the gaps
+   that `--allow-missing` excuses, which bring no complaint and aren't counted.
+3. My table of required fields only adds to BeerXML's, and none of its rows is silently ignored,
+   even for a field that I've allowed to be missing.
 4. A value that's missing, blank or unreadable is never taken for zero.
 5. A printed quantity is the stored one times its exact factors, if it has any, in my units, rounded
    only once, in its last digit. So scaling to a recipe's own size and efficiency changes no amount.
@@ -14,6 +19,10 @@ None.
    and none of its grains, hops, yeasts or mash steps is dropped.
 7. Scaling never lets a rejected recipe through, drops an item, or turns a missing value into a number.
 8. Without `--batch` or `--efficiency`, scaling has no effect on any answer.
+9. A recipe that's accepted without `--allow-missing` is printed just the same with it.
+10. Without `--allow-missing`, no gap is excused, and the option has no effect on any answer.
+11. `--allow-missing` never excuses a value that's unreadable or impossible, or the lack of a BATCH_SIZE or
+    an EFFICIENCY that the recipe would be scaled from.
 
 ## Other rules
 - Each recipe in a file is judged by itself, so the valid ones are printed even if another is rejected.
@@ -50,7 +59,8 @@ None.
 - A tie rounds away from zero. Apart from a temperature, a quantity that isn't zero but would round to
   it is printed as, say, `<0.01 oz`.
 - SIZE and PERCENT take a number as a file writes it, so `.5gal` and `2e1L` will do. The only space
-  allowed is a single one before SIZE's unit. If an option is repeated, only its last value is read.
+  allowed is a single one before SIZE's unit. If either is repeated, only its last value is read.
+- Each `--allow-missing` takes one tag, with no spaces or commas. To give the same one twice is harmless.
 - A recipe whose TYPE is missing or unknown gets no complaint about an EFFICIENCY of zero.
 - A file's EFFICIENCY is always a percentage, so one of 0.75 is adjusted from 0.75%.
 - A table with a mistake stops the run before any recipe is checked. A misspelled field isn't a mistake
