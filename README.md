@@ -69,6 +69,30 @@ That rejects the sample, whose dry hop has no FORM. A table looks like this:
 them, which is the only choice for a MASH or a STYLE.
 Aroma is both a USE and a TYPE of hop, so say which. `field` is any tag, even one that isn't BeerXML's.
 
+## Doing without a number
+
+    grep -v YIELD examples/pale-ale.xml | tmp/main --allow-missing yield -
+
+**`--allow-missing FIELD`** lets you read a recipe that lacks a number, or has it blank. It can be
+repeated. FIELD is the tag, in any case, of a quantity that the built-in requirements ask for. Any other,
+such as NAME, VERSION or OG, exits with 2.
+
+| FIELD | May then be missing from |
+|-|-|
+| AMOUNT | a fermentable or a yeast, but not a hop |
+| YIELD, COLOR | a fermentable |
+| GRAIN_TEMP | the mash |
+| BOIL_SIZE, BOIL_TIME | the recipe |
+| BATCH_SIZE | the recipe, unless you give `--batch` |
+| EFFICIENCY | the recipe, unless you give `--efficiency` and it's All Grain or Partial Mash |
+| ALPHA, TIME, STEP_TEMP, STEP_TIME, INFUSE_AMOUNT | nothing, since an incomplete hop or mash step always rejects its recipe |
+
+The gap brings no complaint, and is printed like any missing optional value, scaled or not. In a table
+it's a dash, and a column that no row fills is left out. In a summary it has no line.
+
+A value that's there but unreadable or impossible still rejects the recipe, and your own tables still
+apply in full, even to a field that you've allowed to be missing.
+
 ## What's left out
 
 Equipment, water profiles, miscellaneous ingredients, the fermentation schedule and carbonation aren't

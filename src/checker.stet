@@ -1,4 +1,5 @@
 // Decides whether a recipe is accepted, and says what's wrong with one that isn't.
+import ./allowance { Allowance }
 import ./records { Kind, Recipe, Record, Stray }
 import ./requirements { Requirement, satisfies }
 import ./scaling { Scaling }
@@ -24,7 +25,7 @@ spec fn can_be_brewed(record: Record) -> Bool {
       and given.has("STEP_TEMP")
       and given.has("STEP_TIME")
       and (given.has("INFUSE_AMOUNT") or not record.declares("TYPE", "Infusion"))
-    :fermentable | :yeast => given.has("NAME") and given.has("AMOUNT")
+    :fermentable | :yeast => given.has("NAME")
     :recipe | :style | :mash => true
   }
 }
@@ -41,16 +42,28 @@ pub type Fault =
   | misplaced(parent: Text)
   | misspelled(Kind)
 
-// `further` has the user's requirements, which add to the standard ones.
-pub fn judge(take recipe: Recipe, further: [Requirement], target: Target = Target {}) -> Verdict {
+// `further` has the user's requirements, which add to the standard ones that `allowed` leaves.
+pub fn judge(
+  take recipe: Recipe,
+  further: [Requirement],
+  target: Target = Target {},
+  allowed: [Allowance] = [],
+) -> Verdict {
   spec given = old recipe
-  spec rules = requirements.standard + further
+  spec rules = allowance.in_force(further, target, allowed)
 
   // What's accepted is the recipe that was given, and it meets every requirement.
   claim if result is :accepted(accepted) {
     identical(accepted.recipe, given)
       and is_complete(given.header, rules)
       and every part in given.parts { is_complete(part, rules) }
+  }
+
+  // Every ingredient has its amount, unless the brewer can do without that.
+  claim if result is :accepted(_) and not allowed.any(field => field.tag == "AMOUNT") {
+    every part in given.parts {
+      if part.kind is :fermentable | :yeast { part.fields.has("AMOUNT") }
+    }
   }
 
   // It's scaled from its own size and efficiency, to the brewer's.
@@ -66,9 +79,9 @@ pub fn judge(take recipe: Recipe, further: [Requirement], target: Target = Targe
   claim if result is :rejected(problems) { names_zeros(problems, given.header, target) }
 
   // Nothing is rejected without cause, and nothing is accepted in spite of one.
-  claim (result is :accepted(_)) == is_acceptable(given, further, target)
+  claim (result is :accepted(_)) == is_acceptable(given, further, target, allowed)
 
-  all = requirements.standard + further
+  all = allowance.remaining(allowed, target) + further
   var problems = problems_of(recipe.header, all) + scaling_problems(recipe.header, target)
   for at, part in recipe.parts {
     invariant every done in recipe.parts[..at] { names_gaps(problems, done, all) }
@@ -82,25 +95,47 @@ pub fn judge(take recipe: Recipe, further: [Requirement], target: Target = Targe
 
   problems.append(recipe.strays.map(stray_problem))
   if not problems.is_empty() { return :rejected(problems) }
-  prove every part in recipe.parts { can_be_brewed(part) } by { standard_is_enough(part) }
+  prove every part in recipe.parts { can_be_brewed(part) } by {
+    rules_are_enough(part, further, target, allowed)
+  }
+
   :accepted(Accepted { scaling: Scaling(recipe.header, target), recipe })
 }
 
-proof fn standard_is_enough(record: Record) {
-  claim if is_complete(record, requirements.standard) { can_be_brewed(record) }
+proof fn rules_are_enough(
+  record: Record,
+  further: [Requirement],
+  target: Target,
+  allowed: [Allowance],
+) {
+  claim if is_complete(record, allowance.in_force(further, target, allowed)) {
+    can_be_brewed(record)
+  }
 }
 
-pub spec fn is_acceptable(recipe: Recipe, further: [Requirement], target: Target) -> Bool {
+pub spec fn is_acceptable(
+  recipe: Recipe,
+  further: [Requirement],
+  target: Target,
+  allowed: [Allowance],
+) -> Bool {
   opaque
-  rules = requirements.standard + further
+  rules = allowance.in_force(further, target, allowed)
   recipe.strays.is_empty()
     and is_sound(recipe.header, rules)
     and is_scalable(recipe.header, target)
     and every part in recipe.parts { is_sound(part, rules) }
 }
 
-pub proof fn scaling_lets_nothing_through(recipe: Recipe, further: [Requirement], target: Target) {
-  claim if is_acceptable(recipe, further, target) { is_acceptable(recipe, further, Target {}) }
+pub proof fn scaling_lets_nothing_through(
+  recipe: Recipe,
+  further: [Requirement],
+  target: Target,
+  allowed: [Allowance],
+) {
+  claim if is_acceptable(recipe, further, target, allowed) {
+    is_acceptable(recipe, further, Target {}, allowed)
+  }
 }
 
 spec fn is_scalable(header: Record, target: Target) -> Bool {

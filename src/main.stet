@@ -2,6 +2,7 @@
 import cli
 import io
 import system
+import ./allowance { Allowance }
 import ./report
 import ./requirements { Requirement }
 import ./target { BatchSize, Efficiency, Target }
@@ -20,6 +21,8 @@ data Options {
   batch: BatchSize?,        // scale every amount to this batch size, in L or US gal: 20L, 5.5gal
   // adjust grain and mash water to this efficiency, from 10 to 100 (not for Extract recipes)
   efficiency: Efficiency?,
+  // accept recipes that lack this quantity, such as AMOUNT or YIELD (never in a hop or a mash step)
+  allowed: List<Allowance>,
 }
 
 Options is cli.Cli {
@@ -27,7 +30,8 @@ Options is cli.Cli {
   units as "-u --units",
   further as "-r --require TABLE",
   batch as "--batch SIZE",
-  efficiency as "--efficiency PERCENT"
+  efficiency as "--efficiency PERCENT",
+  allowed as "--allow-missing FIELD"
 }
 
 // Messages quote the file, so their control characters are escaped.
@@ -39,13 +43,15 @@ fn main() -> u8 {
   // A check with any complaint never exits with 0.
   claim every report.on_file returned checked { checked.complaints.is_empty() or result != 0 }
 
-  // Apart from --help, it exits with 0 only after a check, with the units and the target asked for.
+  // Apart from --help, it exits with 0 only after a check, with the units, the target and the
+  // allowances asked for.
   claim result != 0 or cli.read<Options> failed _ or report.on_file returned _
-  claim before report.on_file(_, _, shown_in, wanted) {
+  claim before report.on_file(_, _, shown_in, wanted, allowed) {
     any cli.read<Options>(_, _, _, _, _) returned asked {
       shown_in == asked.units
         and wanted.batch == asked.batch
         and wanted.efficiency == asked.efficiency
+        and allowed == asked.allowed
     }
   }
 
@@ -64,7 +70,7 @@ fn main() -> u8 {
   }
 
   target = Target { batch: options.batch, efficiency: options.efficiency }
-  found = report.on_file(contents, further, options.units, target)
+  found = report.on_file(contents, further, options.units, target, options.allowed)
   for complaint in found.complaints {
     complain(options.file.text(), complaint.line, complaint.message)
   }

@@ -482,3 +482,275 @@ test "the help has both scaling options" with scenarios {
     expect run_command("--help").stdout.contains(each("--batch SIZE", "--efficiency PERCENT"))
   })
 }
+
+test "an amount that's allowed to be missing is a dash" with scenarios {
+  stdout = """
+    Bitter
+    ======
+    Type        All Grain
+    Batch size  20.00 L
+    Boil size   25.00 L
+    Boil time   60 min
+    Efficiency  75.0%
+
+    Fermentables
+      Name    Amount  Type   Yield   Color
+      Pale  4.000 kg  Grain  80.0%  3.0 °L
+
+    Hops
+      Name    Amount  Use     Time  Alpha
+      Fuggle  30.0 g  Boil  60 min   5.0%
+
+    Yeast
+      Name          Amount  Type  Form
+      London ale  125.0 mL  Ale   Liquid
+      Bottling           -  Ale   Dry
+
+    Mash
+      Profile            Single
+      Grain temperature  20.0 °C
+
+    Mash steps
+      Name  Type      Temperature    Time  Add water
+      Rest  Infusion      66.0 °C  60 min    12.00 L
+
+    """
+  with_tool(() => {
+    expect run_command("--allow-missing AMOUNT -", input: traded.bottled_bitter())
+      == CommandResult { stdout }
+    expect run_command("-", input: traded.bottled_bitter()).exit_code == 1
+  })
+}
+
+test "several fields can be allowed, and a gap has no column or line of its own" with scenarios {
+  grains = ["NAME=Pale,TYPE=Grain,AMOUNT=4,COLOR=3", "NAME=Crystal,TYPE=Grain,AMOUNT=0.25,COLOR= "]
+  input =
+    traded.all_grain("NAME=Mild,EFFICIENCY=75", grains).replace("<GRAIN_TEMP>20</GRAIN_TEMP>", "")
+  options = ["yield", "Color", "GRAIN_TEMP", "boil_size"].map(field => "--allow-missing {field}")
+  stdout = """
+    Mild
+    ====
+    Type        All Grain
+    Batch size  5.28 gal
+    Boil time   60 min
+    Efficiency  75.0%
+
+    Fermentables
+      Name      Amount  Type    Color
+      Pale     8.82 lb  Grain  3.0 °L
+      Crystal  0.55 lb  Grain       -
+
+    Hops
+      Name     Amount  Use     Time  Alpha
+      Fuggle  1.06 oz  Boil  60 min   5.0%
+
+    Yeast
+      Name            Amount  Type  Form
+      London ale  4.23 fl oz  Ale   Liquid
+
+    Mash
+      Profile  Single
+
+    Mash steps
+      Name  Type      Temperature    Time  Add water
+      Rest  Infusion     150.8 °F  60 min   12.68 qt
+
+    """
+  with_tool(() => {
+    expect run_command("{options.join(" ")} --units us -", input: input) == CommandResult { stdout }
+  })
+}
+
+test "an allowed gap isn't among a rejected recipe's problems" with scenarios {
+  input =
+    "<RECIPES>{traded.extract("No color", "")}{traded.extract("No yield", "COLOR=4")}</RECIPES>"
+  rejected = rejection([
+    `-:1: fermentable 1 "Light DME": COLOR is missing (required of every fermentable)`,
+    `-:1: recipe 1 "No color" is rejected: 1 problem`,
+  ])
+  stdout = """
+    No yield
+    ========
+    Type        Extract
+    Batch size  20.00 L
+    Boil size   25.00 L
+    Boil time   60 min
+
+    Fermentables
+      Name         Amount  Type          Color
+      Light DME  3.000 kg  Dry Extract  4.0 °L
+
+    Hops
+      Name    Amount  Use     Time  Alpha
+      Fuggle  30.0 g  Boil  60 min   5.0%
+
+    """
+  with_tool(() => {
+    expect run_command("--allow-missing YIELD -", input: input)
+      == CommandResult { ..rejected, stdout }
+  })
+}
+
+test "an allowed field still has to be readable and possible" with scenarios {
+  (value, expected) = each(("n/a", "a plain number, such as 1.5"), ("-1", "at least 0"))
+  input = traded.extract("Unreadable", "YIELD={value},COLOR=4")
+  with_tool(() => {
+    expect run_command("--allow-missing YIELD -", input: input) == rejection([
+      "-:1: fermentable 1 \"Light DME\": YIELD is \"{value}\", but has to be {expected}",
+      `-:1: recipe 1 "Unreadable" is rejected: 1 problem`,
+    ])
+  })
+}
+
+test "the user's table applies to an allowed field" with scenarios {
+  liquid = traded.extract("Liquid", yeasts: ["NAME=London ale,TYPE=Ale,FORM=Liquid"])
+  input = "<RECIPES>{liquid}{traded.extract("Packet", yeasts: [traded.packet])}</RECIPES>"
+  rejected = rejection([
+    `-:1: yeast 1 "London ale": AMOUNT is missing (required when FORM is Liquid)`,
+    `-:1: recipe 1 "Liquid" is rejected: 1 problem`,
+  ])
+  stdout = """
+    Packet
+    ======
+    Type        Extract
+    Batch size  20.00 L
+    Boil size   25.00 L
+    Boil time   60 min
+
+    Fermentables
+      Name         Amount  Type         Yield   Color
+      Light DME  3.000 kg  Dry Extract  95.0%  4.0 °L
+
+    Hops
+      Name    Amount  Use     Time  Alpha
+      Fuggle  30.0 g  Boil  60 min   5.0%
+
+    Yeast
+      Name      Type  Form
+      Bottling  Ale   Dry
+
+    """
+  with_tool(() => {
+    scenarios.write_file("club.csv", "record,type,field\nYEAST,Liquid,AMOUNT\n")
+    expect run_command("--allow-missing AMOUNT --require club.csv -", input: input)
+      == CommandResult { ..rejected, stdout }
+  })
+}
+
+test "--batch still needs a BATCH_SIZE, and leaves a gap as it is" with scenarios {
+  unsized = traded.extract("No size").replace("<BATCH_SIZE>20</BATCH_SIZE>", "")
+  input = "<RECIPES>{unsized}{traded.bottled_bitter()}</RECIPES>"
+  options = "--allow-missing BATCH_SIZE --allow-missing AMOUNT"
+  rejected = rejection([
+    `-:1: recipe 1 "No size": BATCH_SIZE is missing (required of every recipe)`,
+    `-:1: recipe 1 "No size" is rejected: 1 problem`,
+  ])
+  stdout = """
+    Bitter
+    ======
+    Type          All Grain
+    Batch size    10.00 L
+    Scaled from   20.00 L
+    Scale factor  0.500
+    Boil size     12.50 L
+    Boil time     60 min
+    Efficiency    75.0%
+
+    Fermentables
+      Name    Amount  Type   Yield   Color
+      Pale  2.000 kg  Grain  80.0%  3.0 °L
+
+    Hops
+      Name    Amount  Use     Time  Alpha
+      Fuggle  15.0 g  Boil  60 min   5.0%
+
+    Yeast
+      Name         Amount  Type  Form
+      London ale  62.5 mL  Ale   Liquid
+      Bottling          -  Ale   Dry
+
+    Mash
+      Profile            Single
+      Grain temperature  20.0 °C
+
+    Mash steps
+      Name  Type      Temperature    Time  Add water
+      Rest  Infusion      66.0 °C  60 min     6.00 L
+
+    """
+  with_tool(() => {
+    expect run_command("{options} --batch 10L -", input: input)
+      == CommandResult { ..rejected, stdout }
+    expect run_command("{options} {each("-", "--efficiency 60 -")}", input: input).exit_code == 0
+  })
+}
+
+test "--efficiency still needs a mashed recipe's EFFICIENCY" with scenarios {
+  mashed = traded.all_grain("NAME=Mashed,BOIL_SIZE=25", [traded.pale])
+  input = "<RECIPES>{mashed}{traded.extract("Kit")}</RECIPES>"
+  option = "--allow-missing EFFICIENCY"
+  rejected = rejection([
+    `-:1: recipe 1 "Mashed": EFFICIENCY is missing (required when TYPE is All Grain)`,
+    `-:1: recipe 1 "Mashed" is rejected: 1 problem`,
+  ])
+  stdout = """
+    Kit
+    ===
+    Type        Extract
+    Batch size  20.00 L
+    Boil size   25.00 L
+    Boil time   60 min
+
+    Fermentables
+      Name         Amount  Type         Yield   Color
+      Light DME  3.000 kg  Dry Extract  95.0%  4.0 °L
+
+    Hops
+      Name    Amount  Use     Time  Alpha
+      Fuggle  30.0 g  Boil  60 min   5.0%
+
+    """
+  with_tool(() => {
+    expect run_command("{option} --efficiency 60 -", input: input)
+      == CommandResult { ..rejected, stdout }
+    expect run_command("{option} {each("-", "--batch 10L -")}", input: input).exit_code == 0
+  })
+}
+
+test "no allowance lets an incomplete hop or mash step through" with scenarios {
+  (tag, value) = each(
+    ("AMOUNT", "0.03"),
+    ("ALPHA", "5"),
+    ("TIME", "60"),
+    ("STEP_TEMP", "66"),
+    ("STEP_TIME", "60"),
+    ("INFUSE_AMOUNT", "12"),
+  )
+  complete = traded.all_grain("NAME=Bitter,BOIL_SIZE=25,EFFICIENCY=75", [traded.pale])
+  input = complete.replace("<{tag}>{value}</{tag}>", "")
+  with_tool(() => {
+    run = run_command("--allow-missing {tag} -", input: input)
+    expect run.exit_code == 1 and run.stdout == "" and run.stderr.contains(": {tag} is missing")
+    expect run == run_command("-", input: input)
+    expect run_command("--allow-missing {tag} -", input: complete)
+      == run_command("-", input: complete)
+  })
+}
+
+test "a wrong FIELD exits with 2, before any recipe is checked" with scenarios {
+  field = each("YEILD", "NAME", "VERSION", "OG", "TYPE", "MASH", "RAMP_TIME", "AMOUNT,YIELD", "''")
+  with_tool(() => {
+    run = run_command(
+      "--allow-missing {field} --allow-missing COLOR -",
+      input: each(traded.extract("Kit"), "malt"),
+    )
+    expect run.exit_code == 2 and run.stdout == ""
+    expect run.stderr.starts_with("beercheck: --allow-missing") and not run.stderr.contains("-:1:")
+  })
+}
+
+test "the help has --allow-missing" with scenarios {
+  with_tool(() => {
+    expect run_command("--help").stdout.contains("--allow-missing FIELD")
+  })
+}

@@ -1,4 +1,5 @@
 // Works out all that the command has to say about a file.
+import ./allowance { Allowance }
 import ./checker { Problem, is_acceptable }
 import ./encoding
 import ./records { Document }
@@ -18,13 +19,18 @@ pub fn on_file(
   further: [Requirement],
   system: System,
   target: Target = Target {},
+  allowed: [Allowance] = [],
 ) -> Report {
-  // Each recipe is judged by the user's table and target, and shown in the user's units.
-  claim before checker.judge(_, rules, wanted) { rules == further and wanted == target }
+  // Each recipe is judged by the user's table, target and allowances, and shown in the user's
+  // units.
+  claim before checker.judge(_, rules, wanted, fields) {
+    rules == further and wanted == target and fields == allowed
+  }
+
   claim before units.Measure.show(_, _, shown_in) { shown_in == system }
 
   // If any recipe is found, the report is on all that was found. Otherwise the file is refused.
-  claim before on_document(document, _, _, _) {
+  claim before on_document(document, _, _, _, _) {
     any records.read_document returned found { identical(document, found) }
   }
 
@@ -43,7 +49,7 @@ pub fn on_file(
     return refusal(root.line, "<{root.name}> holds no BeerXML recipe")
   }
 
-  on_document(document, further, system, target)
+  on_document(document, further, system, target, allowed)
 }
 
 fn on_document(
@@ -51,9 +57,10 @@ fn on_document(
   further: [Requirement],
   system: System,
   target: Target,
+  allowed: [Allowance],
 ) -> Report {
   claim result.sheets.size
-    == document.recipes.count(recipe => is_acceptable(recipe, further, target))
+    == document.recipes.count(recipe => is_acceptable(recipe, further, target, allowed))
 
   // The check passes just when nothing is outside a recipe, and every recipe has its sheet.
   claim result.complaints.is_empty()
@@ -65,7 +72,7 @@ fn on_document(
     invariant report.complaints.is_empty()
       == (document.strays.is_empty() and report.sheets.size == at)
 
-    match checker.judge(recipe, further, target) {
+    match checker.judge(recipe, further, target, allowed) {
       :accepted(accepted) => report.sheets.push(sheet.render(accepted, system))
       :rejected(problems) => {
         report.add_problems(problems)

@@ -1,4 +1,4 @@
-// The recipes in the owner's examples of scaling.
+// The recipes in the owner's examples of scaling, and of numbers that are missing.
 import ./samples { fields }
 
 fn record(tag: Str, list: Str, inner: [Text] = []) -> Text {
@@ -63,4 +63,31 @@ pub fn quick() -> Text {
   header = "NAME=Quick,TYPE=Extract,BATCH_SIZE=10,BOIL_SIZE=5,BOIL_TIME=15"
   grain = "NAME=Crystal,TYPE=Grain,AMOUNT=0.1,YIELD=80,COLOR=60"
   record("RECIPE", header, [list_of("FERMENTABLE", [grain])])
+}
+
+const fuggle = "NAME=Fuggle,ALPHA=5,AMOUNT=0.03,USE=Boil,TIME=60"
+const london_ale = "NAME=London ale,TYPE=Ale,FORM=Liquid,AMOUNT=0.125"
+pub const packet = "NAME=Bottling,TYPE=Ale,FORM=Dry"
+pub const pale = "NAME=Pale,TYPE=Grain,AMOUNT=4,YIELD=80,COLOR=3"
+
+// `details` has the name, and any other fields of the header.
+pub fn all_grain(details: Str, grains: [Str], more_yeasts: [Str] = []) -> Text {
+  record("RECIPE", "{details},TYPE=All Grain,BATCH_SIZE=20,BOIL_TIME=60", [
+    list_of("FERMENTABLE", grains),
+    list_of("HOP", [fuggle]),
+    list_of("YEAST", [london_ale] + more_yeasts),
+    mash(["NAME=Rest,TYPE=Infusion,STEP_TEMP=66,STEP_TIME=60,INFUSE_AMOUNT=12"]),
+  ])
+}
+
+pub fn bottled_bitter() -> Text {
+  all_grain("NAME=Bitter,BOIL_SIZE=25,EFFICIENCY=75", [pale], [packet])
+}
+
+pub fn extract(name: Str, yield_and_color: Str = "YIELD=95,COLOR=4", yeasts: [Str] = []) -> Text {
+  record("RECIPE", "NAME={name},TYPE=Extract,BATCH_SIZE=20,BOIL_SIZE=25,BOIL_TIME=60", [
+    list_of("FERMENTABLE", ["NAME=Light DME,TYPE=Dry Extract,AMOUNT=3,{yield_and_color}"]),
+    list_of("HOP", [fuggle]),
+    list_of("YEAST", yeasts),
+  ])
 }
