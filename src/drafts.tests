@@ -177,6 +177,23 @@ pub fn Draft.lose_fields(edit self, edit rng: Rng) {
   }
 }
 
+// Removes about half of the fields that have these tags, or leaves them blank.
+pub fn Draft.lose_some_of(edit self, tags: [Text], edit rng: Rng) {
+  for tag in tags {
+    match rng.below(4) {
+      0 => _ = @values.swap_remove(tag)
+      1 if @has(tag) => @values[tag] = " "
+      else => {}
+    }
+  }
+}
+
+// The tags that --allow-missing takes.
+pub const required_quantities: List<Text> = [
+  "BATCH_SIZE", "BOIL_SIZE", "BOIL_TIME", "EFFICIENCY", "AMOUNT", "YIELD", "COLOR", "ALPHA", "TIME",
+  "GRAIN_TEMP", "STEP_TEMP", "STEP_TIME", "INFUSE_AMOUNT",
+]
+
 // A row of the user's table. `of_type` is a field's tag, and one of its choices.
 pub data Row { kind: Text, of_type: (Text, Text)?, tag: Text }
 

@@ -6,21 +6,36 @@ import ./drafts { Draft, DraftRecipe, Field, Row, fields_of }
 pub data Gap { line: Int, label: Text, tag: Text }
 
 // The recipe is number `position` in its file, and begins on `line`.
-pub fn gaps(recipe: DraftRecipe, position: Int, line: Int, rows: [Row]) -> List<Gap> {
-  var found = gaps_in(recipe.header, position, line, rows)
+pub fn gaps(
+  recipe: DraftRecipe,
+  position: Int,
+  line: Int,
+  rows: [Row],
+  wish: Wish = Wish {},
+) -> List<Gap> {
+  var found = gaps_in(recipe.header, position, line, rows, wish)
   for at, part in recipe.parts {
     earlier = recipe.parts[..at].count(other => other.kind == part.kind)
-    found += gaps_in(part, earlier + 1, line + 1 + at, rows)
+    found += gaps_in(part, earlier + 1, line + 1 + at, rows, wish)
   }
 
   found
 }
 
-fn gaps_in(record: Draft, position: Int, line: Int, rows: [Row]) -> List<Gap> {
+fn gaps_in(record: Draft, position: Int, line: Int, rows: [Row], wish: Wish) -> List<Gap> {
   fields_of(record.kind)
-    .filter(field => record.needs(field) or rows.any(row => asks_for(row, record, field.tag)))
+    .filter(
+      field => (record.needs(field) and not is_excused(record, field.tag, wish))
+        or rows.any(row => asks_for(row, record, field.tag))
+    )
     .filter(field => not record.has(field.tag))
     .map(field => Gap { line, label: label_of(record, position), tag: field.tag })
+}
+
+fn is_excused(record: Draft, tag: Str, wish: Wish) -> Bool {
+  wish.allowed.has(tag)
+    and record.kind is not "HOP" | "MASH_STEP"
+    and not scaled_from(record, wish).has(tag)
 }
 
 fn asks_for(row: Row, record: Draft, tag: Str) -> Bool {
@@ -35,15 +50,20 @@ pub fn label_of(record: Draft, position: Int) -> Text {
   label
 }
 
-// What the brewer asks for, in billionths of a liter and millionths of a percent.
-pub data Wish { batch: Int? = none, efficiency: Int? = none }
+// What the brewer asks for, in billionths of a liter and millionths of a percent, and the tags
+// that may be missing.
+pub data Wish { batch: Int? = none, efficiency: Int? = none, allowed: List<Text> = [] }
 
-// The fields of a complete recipe that reject it, since it can't be scaled from zero.
+// The fields that reject a recipe, since it can't be scaled from zero.
 pub fn zeros(header: Draft, wish: Wish) -> List<Text> {
+  scaled_from(header, wish).filter(tag => header.has(tag) and millionths_in(header, tag) == 0)
+}
+
+fn scaled_from(header: Draft, wish: Wish) -> List<Text> {
   var tags = List<Text>()
   if wish.batch is not none { tags.push("BATCH_SIZE") }
   if wish.efficiency is not none and header.is_mashed() { tags.push("EFFICIENCY") }
-  tags.filter(tag => millionths_in(header, tag) == 0)
+  tags
 }
 
 // A numerator and a denominator.

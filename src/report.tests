@@ -250,3 +250,66 @@ test "scaling to a recipe's own size and efficiency only adds lines" (seed: u64,
   expect scaled.filter(line => not added.any(start => line.starts_with(start))) == plain
   expect scaled.size - plain.size == if recipe.header.is_mashed() { 3 } else { 2 }
 }
+
+// Most of the tags, and now and then one twice.
+fn any_allowed(edit rng: Rng) -> List<Text> {
+  drafts.required_quantities.flat_map(tag => List.filled(rng.below(3), tag))
+}
+
+fn allowances(tags: [Text]) -> List<Allowance> {
+  tags.map(tag => Allowance.read(tag) else panic("{tag} can be allowed"))
+}
+
+test "an allowed gap is printed as a gap, and every other one is named once" (
+  seed: u64,
+  system: System,
+) {
+  var rng = random.new(seed)
+  (target, scale) = any_target(edit rng)
+  wish = model.Wish { ..scale, allowed: any_allowed(edit rng) }
+  rows = List.filled_by(rng.below(3), _ => drafts.any_row(edit rng))
+  var recipe = drafts.complete_recipe(edit rng)
+
+  // Few hops and steps lose a field, or few recipes would be printed.
+  recipe.header.lose_some_of(wish.allowed.filter(_ => rng.below(2) == 0), edit rng)
+  for edit part in recipe.parts {
+    if part.kind is not "HOP" | "MASH_STEP" or rng.below(20) == 0 {
+      part.lose_some_of(wish.allowed, edit rng)
+    }
+
+    if rng.below(4) == 0 { part.lose_fields(edit rng) }
+  }
+
+  label = model.label_of(recipe.header, 1)
+  var complaints =
+    model.gaps(recipe, 1, 2, rows, wish).map(gap => "{gap.line}: {gap.label}: {gap.tag} is missing")
+  complaints += model.zeros(recipe.header, wish)
+    .map(tag => "2: {label}: {tag} is zero, so the recipe can't be scaled from it")
+  var sheets = List<List<Text>>()
+  if complaints.is_empty() {
+    sheets.push(model.sheet(recipe, system == :us, wish))
+  } else {
+    complaints.push("2: {label} is rejected: {complaints.size.with_noun("problem", "problems")}")
+  }
+
+  further = user_table.parse(drafts.csv_of(rows))
+  found = on_file(drafts.file_of([recipe]), further, system, target, allowances(wish.allowed))
+  told = found.complaints.map(each => "{each.line}: {each.message.cut_text(" (required").0}")
+  expect told.sorted() == complaints.sorted()
+  expect found.sheets.map(text => single_spaced(text)) == sheets
+}
+
+test "allowing gaps changes nothing for a recipe that has none" (seed: u64, system: System) {
+  var rng = random.new(seed)
+  (target, _) = any_target(edit rng)
+  var recipe = drafts.complete_recipe(edit rng)
+  if rng.below(2) == 0 and not recipe.parts.is_empty() {
+    edit part = recipe.parts[rng.below(recipe.parts.size)]
+    field = rng.choice(drafts.fields_of(part.kind)) else panic("a record has fields")
+    part.values[field.tag] = rng.choice(bad_values(field.holds)) else panic("there's a bad value")
+  }
+
+  file = drafts.file_of([recipe])
+  expect on_file(file, [], system, target, allowances(any_allowed(edit rng)))
+    == on_file(file, [], system, target)
+}

@@ -46,6 +46,14 @@ expect_exit 1 "$PROGRAM" incomplete.xml
 expect_count err 'TIME is missing' 50000
 [ ! -s out ]
 
+# Every yeast without an amount is printed once that's allowed, but no hop without a time is.
+expect_exit 1 "$PROGRAM" --allow-missing TIME incomplete.xml
+expect_count err 'TIME is missing' 50000
+write_recipe 50000 '<NAME>Packet</NAME><VERSION>1</VERSION><TYPE>Ale</TYPE><FORM>Dry</FORM>' |
+  sed 's/HOP/YEAST/g' > packets.xml
+expect_exit 0 "$PROGRAM" --allow-missing amount --batch 10L packets.xml
+expect_count out 'Packet  Ale   Dry' 50000
+
 # A long tag isn't copied for each element inside it. This takes well under a second.
 tag=$(head -c 4000000 /dev/zero | tr '\0' X)
 {
