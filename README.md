@@ -103,16 +103,18 @@ DECOCTION_AMT, though a table can require that they're there. Nothing is estimat
 ## What's proved, and what's tested
 
 The proofs begin at the tree of elements that the XML reader returns, and are about runs that don't
-crash. An *item* is a grain, a hop, a yeast or a mash step.
+crash. An *item* is a grain, a hop, a yeast or a mash step. A gap is *excused* if `--allow-missing`
+covers it, as the table of FIELDs above says, and none of your tables asks for it.
 
 | Proved | Where the proof stops, and only tests go on |
 |-|-|
 | Every item that has its proper tag, anywhere inside a RECIPE, is found, once and in order, with just its fields that aren't blank, or else the recipe is rejected. | What counts as blank. Noticing an item whose tag is misspelled. That a well-placed item isn't called misplaced. Finding the MASH and the STYLE. |
 | A recipe is rejected if an item's name, type, amount, alpha, use, time or step temperature stands directly in a list, such as MASH_STEPS. | Other loose fields, and unknown records in a list. |
-| In an accepted recipe, every record has each field that the built-in requirements and your parsed table ask of its type, in any letter case. Separately, each hop has a name, an alpha, an amount, a use and a time, each step a name, a type, a temperature and a time, and each infusion its water. | That the rest of the built-in requirements match the table above. |
+| In an accepted recipe, every record has each field that the built-in requirements and your parsed table ask of its type, in any letter case, unless the gap is excused. Separately, and whatever you allow, each hop has a name, an alpha, an amount, a use and a time, each step a name, a type, a temperature and a time, and each infusion its water. | That the rest of the built-in requirements match the table above. |
 | A table that isn't refused gives as many requirements as it has rows below its header. | What each row means, and joining several tables. |
-| A rejection lists every missing field, and each zero that the recipe would be scaled from, with its record. | Naming the record, and printing that list. |
-| A recipe is accepted exactly when nothing is missing or misplaced, the check of values objects to none, and it wouldn't be scaled from zero. So scaling lets no rejected recipe through. | Which values that check allows. |
+| A rejection lists every missing field that isn't excused, and none that is. It also lists each zero that the recipe would be scaled from, with its record. | Naming the record, and printing that list. |
+| A recipe is accepted exactly when nothing is misplaced, every gap in what's required is excused, the check of values objects to none, and it wouldn't be scaled from zero. So scaling lets no rejected recipe through. | Which values that check allows. |
+| Without `--allow-missing`, no gap is excused, and a recipe that's accepted without it is accepted with it, with the same records and scaling. Whatever you allow, your parsed table applies in full, and an accepted recipe has the BATCH_SIZE and the EFFICIENCY that it's scaled from. | Reading FIELD. That the printed text then stays the same too, and that a gap is reported only once. |
 | There's a sheet for each accepted recipe. After a rejected one, or a record outside any recipe, the exit code isn't 0. | Printing the sheets, and which code it is. |
 | Scaled or not, a table of items has a row for each one of its kind, in order, with a dash for a missing value. Every row is handed to the library's formatter, once and in order, whether the table is lined up or has a cell too long for that, and the table is just what comes back. A summary line is only given for a value that the file has, or to say how that was scaled. | Which tables, columns and summary lines a sheet has, which of the two layouts a table gets, the formatter itself, and putting the sheet together. |
 | A quantity's text is the file's number, after any scaling, to within half a last digit, by the legal pound and gallon, with the label of a unit that suits its field and the system that you asked for. What rounds to zero may instead be given as, say, `<0.01 oz`. | Splitting a number into its sign, digits and exponent. Parsing the command line. The choice among suitable units, such as pounds or ounces, the count of places, ties, and when `<` is used. |

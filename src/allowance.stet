@@ -27,6 +27,8 @@ fn is_required_quantity(tag: Str) -> Bool {
 
 // Returns the built-in requirements that still apply.
 pub fn remaining(allowed: [Allowance], target: Target) -> List<Requirement> {
+  claim result == unexcused(target, allowed)
+
   requirements.standard.filter(rule => {
     not allowed.any(field => field.tag == rule.tag) or is_essential(rule, target)
   })
@@ -48,7 +50,11 @@ pub spec fn in_force(
   target: Target,
   allowed: [Allowance],
 ) -> [Requirement] {
-  requirements.standard.filter(rule => not is_excused(rule, target, allowed)) + further
+  unexcused(target, allowed) + further
+}
+
+spec fn unexcused(target: Target, allowed: [Allowance]) -> [Requirement] {
+  requirements.standard.filter(rule => not is_excused(rule, target, allowed))
 }
 
 spec fn is_excused(rule: Requirement, target: Target, allowed: [Allowance]) -> Bool {
@@ -57,5 +63,34 @@ spec fn is_excused(rule: Requirement, target: Target, allowed: [Allowance]) -> B
     (:recipe, "EFFICIENCY") => target.efficiency is none
     (:recipe | :fermentable | :yeast | :mash, _) => true
     (:hop | :mash_step | :style, _) => false
+  }
+}
+
+pub proof fn nothing_is_excused_without_the_option(further: [Requirement], target: Target) {
+  claim in_force(further, target, []) == requirements.standard + further
+}
+
+// Names, types and the like are asked for whatever is allowed.
+pub proof fn only_numbers_are_excused(
+  further: [Requirement],
+  target: Target,
+  allowed: [Allowance],
+) {
+  claim every rule in requirements.standard {
+    if rule.tag is "NAME" | "VERSION" | "TYPE" | "FORM" | "USE" | "MASH" {
+      in_force(further, target, allowed).has(rule)
+    }
+  }
+
+  prove every field in allowed {
+    field.tag is not "NAME" | "VERSION" | "TYPE" | "FORM" | "USE" | "MASH"
+  }
+}
+
+// Allowances only take requirements away, and scaling only puts some back.
+pub proof fn asks_no_more(further: [Requirement], target: Target, allowed: [Allowance]) {
+  claim every rule in in_force(further, target, allowed) { in_force(further, target, []).has(rule) }
+  claim every rule in in_force(further, Target {}, allowed) {
+    in_force(further, target, allowed).has(rule)
   }
 }

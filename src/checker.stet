@@ -59,6 +59,11 @@ pub fn judge(
       and every part in given.parts { is_complete(part, rules) }
   }
 
+  // The user's table applies in full, whatever is allowed to be missing.
+  claim if result is :accepted(_) {
+    is_complete(given.header, further) and every part in given.parts { is_complete(part, further) }
+  }
+
   // Every ingredient has its amount, unless the brewer can do without that.
   claim if result is :accepted(_) and not allowed.any(field => field.tag == "AMOUNT") {
     every part in given.parts {
@@ -75,6 +80,9 @@ pub fn judge(
       and every part in given.parts { names_gaps(problems, part, rules) }
   }
 
+  // It complains of no gap that's excused.
+  claim if result is :rejected(problems) { asks_only_for(problems, rules) }
+
   // It also names each zero that the recipe can't be scaled from.
   claim if result is :rejected(problems) { names_zeros(problems, given.header, target) }
 
@@ -85,6 +93,7 @@ pub fn judge(
   var problems = problems_of(recipe.header, all) + scaling_problems(recipe.header, target)
   for at, part in recipe.parts {
     invariant every done in recipe.parts[..at] { names_gaps(problems, done, all) }
+    invariant asks_only_for(problems, all)
     invariant problems.is_empty()
       == (is_sound(recipe.header, all)
         and is_scalable(recipe.header, target)
@@ -111,6 +120,8 @@ proof fn rules_are_enough(
   claim if is_complete(record, allowance.in_force(further, target, allowed)) {
     can_be_brewed(record)
   }
+
+  allowance.only_numbers_are_excused(further, target, allowed)
 }
 
 pub spec fn is_acceptable(
@@ -136,6 +147,35 @@ pub proof fn scaling_lets_nothing_through(
   claim if is_acceptable(recipe, further, target, allowed) {
     is_acceptable(recipe, further, Target {}, allowed)
   }
+
+  allowance.asks_no_more(further, target, allowed)
+}
+
+// A recipe that's accepted without allowances is accepted with any. By `judge`'s claims and
+// `scaling.only_one_is_right`, the same recipe is then printed with the same scaling.
+pub proof fn allowances_reject_nothing(
+  recipe: Recipe,
+  further: [Requirement],
+  target: Target,
+  allowed: [Allowance],
+) {
+  claim if is_acceptable(recipe, further, target, []) {
+    is_acceptable(recipe, further, target, allowed)
+  }
+
+  allowance.asks_no_more(further, target, allowed)
+}
+
+// Whatever is allowed to be missing, no recipe is scaled from a gap.
+pub proof fn scaling_has_its_numbers(
+  recipe: Recipe,
+  further: [Requirement],
+  target: Target,
+  allowed: [Allowance],
+) {
+  require recipe.header.kind == :recipe and is_acceptable(recipe, further, target, allowed)
+  claim if target.batch is not none { recipe.header.fields.has("BATCH_SIZE") }
+  claim if scaling.is_adjusted(recipe.header, target) { recipe.header.fields.has("EFFICIENCY") }
 }
 
 spec fn is_scalable(header: Record, target: Target) -> Bool {
@@ -163,6 +203,12 @@ spec fn names(problem: Problem, record: Record, tag: Str) -> Bool {
     and rule.tag == tag
 }
 
+spec fn asks_only_for(problems: [Problem], rules: [Requirement]) -> Bool {
+  every problem in problems {
+    if problem.fault is :missing(rule) { rules.has(rule) }
+  }
+}
+
 spec fn names_zeros(problems: [Problem], header: Record, target: Target) -> Bool {
   every tag in scaling.zero_fields(header, target) {
     any problem in problems {
@@ -182,7 +228,7 @@ pub fn stray_problem(stray: Stray) -> Problem {
 }
 
 fn problems_of(record: Record, all: [Requirement]) -> List<Problem> {
-  claim names_gaps(result, record, all)
+  claim names_gaps(result, record, all) and asks_only_for(result, all)
   claim result.is_empty() == is_sound(record, all)
 
   missing = requirements.unmet(record, all).map(requirement => Fault.missing(requirement))

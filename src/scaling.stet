@@ -90,7 +90,7 @@ fn follows_efficiency(record: Record, tag: Str) -> Bool {
 // The rest of this file is for its claims. It doesn't use the tests above of what's scaled, so that
 // a slip in one is caught.
 
-spec fn is_adjusted(header: Record, target: Target) -> Bool {
+pub spec fn is_adjusted(header: Record, target: Target) -> Bool {
   target.efficiency is not none
     and (header.declares("TYPE", "All Grain") or header.declares("TYPE", "Partial Mash"))
 }
@@ -177,4 +177,9 @@ pub proof fn own_values_change_no_amount(
 pub proof fn only_zero_becomes_zero(scaling: Scaling, record: Record, tag: Str, stored: Number) {
   require record.kind != :recipe
   claim (scaling.apply(record, tag, stored).top() > 0) == (stored.top() > 0)
+}
+
+// A recipe's scaling depends on its header and the target, and on nothing else.
+pub proof fn only_one_is_right(one: Scaling, other: Scaling, header: Record, target: Target) {
+  claim if one.is_for(header, target) and other.is_for(header, target) { identical(one, other) }
 }
