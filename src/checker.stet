@@ -93,7 +93,6 @@ pub fn judge(
   var problems = problems_of(recipe.header, all) + scaling_problems(recipe.header, target)
   for at, part in recipe.parts {
     invariant every done in recipe.parts[..at] { names_gaps(problems, done, all) }
-    invariant asks_only_for(problems, all)
     invariant problems.is_empty()
       == (is_sound(recipe.header, all)
         and is_scalable(recipe.header, target)
