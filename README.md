@@ -102,27 +102,37 @@ DECOCTION_AMT, though a table can require that they're there. Nothing is estimat
 
 ## What's proved, and what's tested
 
-The proofs begin at the tree of elements that the XML reader returns, and are about runs that don't
-crash. An *item* is a grain, a hop, a yeast or a mash step. A gap is *excused* if `--allow-missing`
-covers it, as the table of FIELDs above says, and none of your tables asks for it.
+An *item* is a grain, a hop, a yeast or a mash step. A gap is *excused* if `--allow-missing` covers it, as
+the table of FIELDs above says, and none of your tables asks for it.
 
-| Proved | Where the proof stops, and only tests go on |
+The proofs are about runs that don't crash, and they cover the middle of the job. Both ends are only tested:
+
+- **Reading:** the file's encoding and XML, what counts as blank, the digits of a number, and the command
+  line, including SIZE, PERCENT and FIELD. Also what each row of your tables means, and that your tables
+  reach the check. Below, "your tables" means the rows that do.
+- **Printing:** the wording of a complaint, and how a sheet is put together and laid out. That includes
+  which tables, columns and summary lines it has, their headings, and all of its words, such as a hop's
+  name and use. So where an option is proved to change no number, it's only tested that the text stays
+  the same.
+
+| Proved | Only tested |
 |-|-|
-| Every item that has its proper tag, anywhere inside a RECIPE, is found, once and in order, with just its fields that aren't blank, or else the recipe is rejected. | What counts as blank. Noticing an item whose tag is misspelled. That a well-placed item isn't called misplaced. Finding the MASH and the STYLE. |
-| A recipe is rejected if an item's name, type, amount, alpha, use, time or step temperature stands directly in a list, such as MASH_STEPS. | Other loose fields, and unknown records in a list. |
-| In an accepted recipe, every record has each field that the built-in requirements and your parsed table ask of its type, in any letter case, unless the gap is excused. Separately, and whatever you allow, each hop has a name, an alpha, an amount, a use and a time, each step a name, a type, a temperature and a time, and each infusion its water. | That the rest of the built-in requirements match the table above. |
-| A table that isn't refused gives as many requirements as it has rows below its header. | What each row means, and joining several tables. |
-| A rejection lists every missing field that isn't excused, and none that is. It also lists each zero that the recipe would be scaled from, with its record. | Naming the record, and printing that list. |
-| A recipe is accepted exactly when nothing is misplaced, every gap in what's required is excused, the check of values objects to none, and it wouldn't be scaled from zero. So scaling lets no rejected recipe through. | Which values that check allows. |
-| Without `--allow-missing`, no gap is excused, and a recipe that's accepted without it is accepted with it, with the same records and scaling. Whatever you allow, your parsed table applies in full, and an accepted recipe has the BATCH_SIZE and the EFFICIENCY that it's scaled from. | Reading FIELD. That the printed text then stays the same too, and that a gap is reported only once. |
-| There's a sheet for each accepted recipe. After a rejected one, or a record outside any recipe, the exit code isn't 0. | Printing the sheets, and which code it is. |
-| Scaled or not, a table of items has a row for each one of its kind, in order, with a dash for a missing value. Every row is handed to the library's formatter, once and in order, whether the table is lined up or has a cell too long for that, and the table is just what comes back. A summary line is only given for a value that the file has, or to say how that was scaled. | Which tables, columns and summary lines a sheet has, which of the two layouts a table gets, the formatter itself, and putting the sheet together. |
-| A quantity's text is the file's number, after any scaling, to within half a last digit, by the legal pound and gallon, with the label of a unit that suits its field and the system that you asked for. What rounds to zero may instead be given as, say, `<0.01 oz`. | Splitting a number into its sign, digits and exponent. Parsing the command line. The choice among suitable units, such as pounds or ounces, the count of places, ties, and when `<` is used. |
-| Before that one rounding, every weight and volume is the stored one times exactly its recipe's scale factor, and its grain factor where that applies. An adjusted efficiency is yours, and no other number changes. "Scaled from", "Scale factor" and "Adjusted from" give what they say. | Reading SIZE and PERCENT, including SIZE's gallons. That those three lines appear, and where. |
-| Before rounding, no number changes without the two options, no amount changes when a recipe is scaled to its own size and efficiency, and no item's amount is scaled to zero. | That the printed text then stays the same too. |
+| Every properly tagged item in a RECIPE is found, once and in order, with just its fields that aren't blank. Otherwise the recipe is rejected. | Noticing a misspelled item. That a well-placed item isn't called misplaced. Finding the MASH and the STYLE. |
+| A recipe is rejected if an item's name, type, amount, alpha, use, time or step temperature stands loose in a list, such as MASH_STEPS. | Other loose fields, and unknown records in a list. |
+| In an accepted recipe, every record has each field that the built-in requirements ask of its type, unless the gap is excused. Your tables apply in full, whatever you allow. | That the built-in requirements match "Required fields" above, beyond the next row. |
+| Whatever you allow, each hop in an accepted recipe has a name, an alpha, an amount, a use and a time. Each mash step has a name, a type, a temperature and a time, and each infusion has its water. | |
+| No row of a table is skipped: each gives a requirement, or the table is refused. | |
+| A rejection lists every missing field that isn't excused, and each zero that the recipe would be scaled from. An excused gap never causes a rejection. | That a recipe that's rejected for something else gets no complaint about an excused gap. That each problem is listed once, and counted rightly. |
+| A recipe is accepted exactly when nothing is misplaced, every required field is there or excused, no value is refused, and it wouldn't be scaled from zero. So scaling lets no rejected recipe through. | Which values are refused as unreadable or impossible. |
+| Without `--allow-missing`, no gap is excused. A recipe that's accepted without it is accepted with it, with the same records and scaling. No recipe is scaled from a missing BATCH_SIZE or EFFICIENCY. | |
+| There are as many sheets as accepted recipes. After a rejected recipe, or a record outside any recipe, the exit code isn't 0. | Which code it is, and that a valid file exits with 0. |
+| A table of items has one row for each item of its kind, in order, with a dash for a missing value. A summary line appears only for a value that the file has, or to say how that was scaled. | |
+| A printed quantity is the file's number, after any scaling, to within half of its last digit. Its unit suits the field and the system that you asked for, and uses the legal pound and gallon. What rounds to zero may be given as, say, `<0.01 oz`. | Which suitable unit is used, such as pounds or ounces. The count of places, ties, and when `<` is used. |
+| Before rounding, every weight and volume is the stored one times exactly the scale factor, and the grain factor where that applies. An adjusted efficiency is yours, and no other number changes. "Scaled from", "Scale factor" and "Adjusted from" give the right numbers. | |
+| Before rounding, no number changes without `--batch` or `--efficiency`. No amount changes when a recipe is scaled to its own size and efficiency, and no item's amount is scaled to zero. | |
 
-Decoding the file and reading its XML are only tested. The tests also compare whole sheets and
-rejections with a separate model (src/model.tests), on made-up recipes and tables.
+The tests also compare whole sheets and rejections with a separate model (src/model.tests), on made-up
+recipes and tables.
 
 Checked at run time: a number or a choice that's about to be printed can be read, and a size or an
 efficiency that's scaled from is above zero. If a bug let a bad one through, the command would stop
