@@ -754,3 +754,120 @@ test "the help has --allow-missing" with scenarios {
     expect run_command("--help").stdout.contains("--allow-missing FIELD")
   })
 }
+
+fn efficiency_complaints(label: Str) -> Text {
+  """
+    -:1: {label}: EFFICIENCY is outside 10 to 100, so the recipe can't be scaled from it
+    -:1: {label} is rejected: 1 problem
+
+    """
+}
+
+test "--efficiency rejects a recipe whose own is mistyped" with scenarios {
+  input = traded.file_of([
+    traded.single_malt("NAME=Typo,EFFICIENCY=720"),
+    traded.single_malt("NAME=Fraction,EFFICIENCY=0.72"),
+  ])
+  stderr = efficiency_complaints(`recipe 1 "Typo"`) + efficiency_complaints(`recipe 2 "Fraction"`)
+  with_tool(() => {
+    expect run_command("--efficiency 65 -", input: input) == CommandResult { exit_code: 1, stderr }
+  })
+}
+
+// `summary` has the lines under the title.
+fn single_malt_sheet(name: Str, summary: [Str], malt: Str, hops: Str, water: Str) -> Text {
+  """
+    {name}
+    {"=".repeat(name.size)}
+    {summary.join("\n")}
+
+    Fermentables
+      Name         Amount  Type   Yield   Color
+      Pale malt  {malt}  Grain  80.0%  3.0 °L
+
+    Hops
+      Name    Amount  Use     Time  Alpha
+      Fuggle  {hops.pad_start(6)}  Boil  60 min   4.5%
+
+    Mash
+      Profile            Single
+      Grain temperature  20.0 °C
+
+    Mash steps
+      Name  Type      Temperature    Time  Add water
+      Rest  Infusion      66.0 °C  60 min  {water.pad_start(9)}
+
+    """
+}
+
+fn dry_extract_sheet(name: Str, efficiency: Str = "75.0%") -> Text {
+  """
+    {name}
+    {"=".repeat(name.size)}
+    Type        Extract
+    Batch size  20.00 L
+    Boil size   25.00 L
+    Boil time   60 min
+    Efficiency  {efficiency}
+
+    Fermentables
+      Name         Amount  Type         Yield   Color
+      Light DME  3.000 kg  Dry Extract  80.0%  3.0 °L
+
+    Hops
+      Name    Amount  Use     Time  Alpha
+      Fuggle  30.0 g  Boil  60 min   4.5%
+
+    """
+}
+
+test "--efficiency adjusts from exactly 10 and 100, and from nothing beyond them" with scenarios {
+  input = traded.file_of([
+    traded.single_malt("NAME=Just under,EFFICIENCY=9.99"),
+    traded.single_malt("NAME=Ten,EFFICIENCY=10"),
+    traded.single_malt("NAME=Hundred,EFFICIENCY=100"),
+    traded.single_malt("NAME=Just over,EFFICIENCY=100.01"),
+    traded.dry_extract("NAME=Kit,EFFICIENCY=720"),
+  ])
+  summary: List<Str> = [
+    "Type           All Grain",
+    "Batch size     20.00 L",
+    "Boil size      25.00 L",
+    "Boil time      60 min",
+    "Efficiency     50.0%",
+  ]
+  stdout = [
+    single_malt_sheet("Ten", summary + ["Adjusted from  10.0%"], "0.800 kg", "30.0 g", "2.40 L"),
+    single_malt_sheet(
+      "Hundred",
+      summary + ["Adjusted from  100.0%"],
+      "8.000 kg",
+      "30.0 g",
+      "24.00 L",
+    ),
+    dry_extract_sheet("Kit", "720.0%"),
+  ].join("\n")
+  stderr =
+    efficiency_complaints(`recipe 1 "Just under"`) + efficiency_complaints(`recipe 4 "Just over"`)
+  with_tool(() => {
+    expect run_command("--efficiency 50 -", input: input)
+      == CommandResult { exit_code: 1, stdout, stderr }
+  })
+}
+
+test "--batch alone takes a recipe with a mistyped efficiency" with scenarios {
+  summary: List<Str> = [
+    "Type          All Grain",
+    "Batch size    10.00 L",
+    "Scaled from   20.00 L",
+    "Scale factor  0.500",
+    "Boil size     12.50 L",
+    "Boil time     60 min",
+    "Efficiency    0.7%",
+  ]
+  stdout = single_malt_sheet("Fraction", summary, "2.000 kg", "15.0 g", "6.00 L")
+  with_tool(() => {
+    expect run_command("--batch 10L -", input: traded.single_malt("NAME=Fraction,EFFICIENCY=0.72"))
+      == CommandResult { stdout }
+  })
+}

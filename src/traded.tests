@@ -1,4 +1,4 @@
-// The recipes in the owner's examples of scaling, and of numbers that are missing.
+// The recipes in the owner's examples.
 import ./samples { fields }
 
 fn record(tag: Str, list: Str, inner: [Text] = []) -> Text {
@@ -91,3 +91,25 @@ pub fn extract(name: Str, yield_and_color: Str = "YIELD=95,COLOR=4", yeasts: [St
     list_of("YEAST", yeasts),
   ])
 }
+
+const mild_fuggle = "NAME=Fuggle,ALPHA=4.5,USE=Boil,TIME=60"
+
+// `details` has the name and the efficiency.
+pub fn single_malt(details: Str) -> Text {
+  record("RECIPE", "{details},TYPE=All Grain,BATCH_SIZE=20,BOIL_SIZE=25,BOIL_TIME=60", [
+    list_of("FERMENTABLE", ["NAME=Pale malt,TYPE=Grain,AMOUNT=4,YIELD=80,COLOR=3"]),
+    list_of("HOP", ["{mild_fuggle},AMOUNT=0.03"]),
+    mash(["NAME=Rest,TYPE=Infusion,STEP_TEMP=66,STEP_TIME=60,INFUSE_AMOUNT=12"]),
+  ])
+}
+
+// `details` has the name and the efficiency, and `more` is XML that follows the hops.
+pub fn dry_extract(details: Str, more: Str = "") -> Text {
+  record("RECIPE", "{details},TYPE=Extract,BATCH_SIZE=20,BOIL_SIZE=25,BOIL_TIME=60", [
+    list_of("FERMENTABLE", ["NAME=Light DME,TYPE=Dry Extract,AMOUNT=3,YIELD=80,COLOR=3"]),
+    list_of("HOP", ["{mild_fuggle},AMOUNT=0.03"]),
+    more,
+  ])
+}
+
+pub fn file_of(recipes: [Text]) -> Text { "<RECIPES>{recipes.join("")}</RECIPES>" }
