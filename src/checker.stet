@@ -10,6 +10,11 @@ import ./target { Target }
 pub type Accepted { pub readonly recipe: Recipe, pub readonly scaling: Scaling }
   claim every part in @recipe.parts { can_be_brewed(part) }
 
+  // No recipe is adjusted from an efficiency below 10% or above 100%.
+  claim if @scaling.efficiency is some(change) {
+    10 * change.original.bottom() <= change.original.top() <= 100 * change.original.bottom()
+  }
+
 // What a brewer can't do without. It's written apart from `requirements.standard`, so that a slip
 // there is caught.
 spec fn can_be_brewed(record: Record) -> Bool {

@@ -147,7 +147,20 @@ pub fn complete_record(kind: Str, edit rng: Rng) -> Draft {
     }
   }
 
+  if draft.has("EFFICIENCY") and rng.below(4) > 0 {
+    draft.values["EFFICIENCY"] = any_efficiency(edit rng)
+  }
+
   draft
+}
+
+// Most can be adjusted from, or few mashed recipes would be. The rest are at a limit or beyond one.
+fn any_efficiency(edit rng: Rng) -> Text {
+  with_six_places(match rng.below(8) {
+    0 => [10_000_000, 100_000_000][rng.below(2)] + rng.below(3) - 1
+    1 => rng.below(1_000_000_000)
+    else => 10_000_000 + rng.below(90_000_001)
+  })
 }
 
 fn any_value(holds: Holds, edit rng: Rng) -> Text {
@@ -156,10 +169,13 @@ fn any_value(holds: Holds, edit rng: Rng) -> Text {
     :choice(choices) => rng.choice(choices.split(',').list()) else panic("there's a choice")
     :number(unit, _) => {
       // The count of digits is drawn first, so that zeros and pinches are common.
-      millionths = rng.below(10.pow(rng.below(if unit == "%" { 9 } else { 12 })))
-      "{millionths / 1_000_000}.{(millionths % 1_000_000).zero_pad(6)}"
+      with_six_places(rng.below(10.pow(rng.below(if unit == "%" { 9 } else { 12 }))))
     }
   }
+}
+
+fn with_six_places(millionths: Int) -> Text {
+  "{millionths / 1_000_000}.{(millionths % 1_000_000).zero_pad(6)}"
 }
 
 // Now and then removes some fields, or leaves them blank. One is always kept, since a MASH with

@@ -54,9 +54,17 @@ pub fn label_of(record: Draft, position: Int) -> Text {
 // that may be missing.
 pub data Wish { batch: Int? = none, efficiency: Int? = none, allowed: List<Text> = [] }
 
-// The fields that reject a recipe, since it can't be scaled from zero.
-pub fn zeros(header: Draft, wish: Wish) -> List<Text> {
-  scaled_from(header, wish).filter(tag => header.has(tag) and millionths_in(header, tag) == 0)
+// What's wrong with each number that a recipe would be scaled from, but can't be.
+pub fn obstacles(header: Draft, wish: Wish) -> List<Text> {
+  scaled_from(header, wish).filter(tag => header.has(tag)).filter_map(tag => {
+    millionths = millionths_in(header, tag)
+    match tag {
+      "BATCH_SIZE" if millionths == 0 => Text("BATCH_SIZE is zero")
+      "EFFICIENCY" if millionths is not 10_000_000..=100_000_000 =>
+        Text("EFFICIENCY is outside 10 to 100")
+      else => none
+    }
+  })
 }
 
 fn scaled_from(header: Draft, wish: Wish) -> List<Text> {

@@ -203,21 +203,21 @@ fn any_target(edit rng: Rng) -> (Target, model.Wish) {
   (target, wish)
 }
 
-test "each recipe is scaled by its own exact factors, unless that's from zero" (
+test "each recipe is scaled by its own exact factors, unless its numbers rule that out" (
   seed: u64,
   system: System,
 ) {
   var rng = random.new(seed)
   (target, wish) = any_target(edit rng)
   recipes = List.filled_by(1 + rng.below(3), _ => drafts.complete_recipe(edit rng))
-  scalable = recipes.filter(recipe => model.zeros(recipe.header, wish).is_empty())
-  zeros = recipes.flat_map(recipe => model.zeros(recipe.header, wish))
+  scalable = recipes.filter(recipe => model.obstacles(recipe.header, wish).is_empty())
+  obstacles = recipes.flat_map(recipe => model.obstacles(recipe.header, wish))
 
   found = on_file(drafts.file_of(recipes), [], system, target)
   expect found.sheets.map(text => single_spaced(text))
     == scalable.map(recipe => model.sheet(recipe, system == :us, wish))
-  expect found.complaints.size == zeros.size + recipes.size - scalable.size
-  expect zeros.all(tag => found.complaints.any(each => each.message.contains(": {tag} is zero")))
+  expect found.complaints.size == obstacles.size + recipes.size - scalable.size
+  expect obstacles.all(why => found.complaints.any(each => each.message.contains(": {why}, ")))
 }
 
 test "scaling lets no rejected recipe through, and hides none of its problems" (seed: u64) {
@@ -283,8 +283,8 @@ test "an allowed gap is printed as a gap, and every other one is named once" (
   label = model.label_of(recipe.header, 1)
   var complaints =
     model.gaps(recipe, 1, 2, rows, wish).map(gap => "{gap.line}: {gap.label}: {gap.tag} is missing")
-  complaints += model.zeros(recipe.header, wish)
-    .map(tag => "2: {label}: {tag} is zero, so the recipe can't be scaled from it")
+  complaints += model.obstacles(recipe.header, wish)
+    .map(why => "2: {label}: {why}, so the recipe can't be scaled from it")
   var sheets = List<List<Text>>()
   if complaints.is_empty() {
     sheets.push(model.sheet(recipe, system == :us, wish))
