@@ -15,14 +15,15 @@
 4. A value that's missing, blank or unreadable is never taken for zero.
 5. A printed quantity is the stored one times its exact factors, if it has any, in my units, rounded
    only once, in its last digit. So scaling to a recipe's own size and efficiency changes no amount.
-6. A complete recipe is accepted, unless I ask to scale it from a BATCH_SIZE or an EFFICIENCY of zero,
-   and none of its grains, hops, yeasts or mash steps is dropped.
+6. A complete recipe is accepted, unless I ask to scale it from a BATCH_SIZE of zero or an EFFICIENCY
+   outside 10 to 100, and none of its grains, hops, yeasts or mash steps is dropped.
 7. Scaling never lets a rejected recipe through, drops an item, or turns a missing value into a number.
 8. Without `--batch` or `--efficiency`, scaling has no effect on any answer.
 9. A recipe that's accepted without `--allow-missing` is printed just the same with it.
 10. Without `--allow-missing`, no gap is excused, and the option has no effect on any answer.
 11. `--allow-missing` never excuses a value that's unreadable or impossible, or the lack of a BATCH_SIZE or
     an EFFICIENCY that the recipe would be scaled from.
+12. No recipe is ever adjusted from an EFFICIENCY outside 10 to 100.
 
 ## Other rules
 - Each recipe in a file is judged by itself, so the valid ones are printed even if another is rejected.
@@ -61,8 +62,10 @@
 - SIZE and PERCENT take a number as a file writes it, so `.5gal` and `2e1L` will do. The only space
   allowed is a single one before SIZE's unit. If either is repeated, only its last value is read.
 - Each `--allow-missing` takes one tag, with no spaces or commas. To give the same one twice is harmless.
-- A recipe whose TYPE is missing or unknown gets no complaint about an EFFICIENCY of zero.
-- A file's EFFICIENCY is always a percentage, so one of 0.75 is adjusted from 0.75%.
+- A recipe whose TYPE is missing or unknown gets no complaint that its EFFICIENCY is outside 10 to 100.
+  Nor does a negative EFFICIENCY, which is reported only as impossible.
+- A file's EFFICIENCY is always a percentage, so one of 0.75 is 0.75%, and is printed as such if the
+  recipe isn't being adjusted.
 - A table with a mistake stops the run before any recipe is checked. A misspelled field isn't a mistake
   that can be seen, so it's reported as missing from each record that its row applies to.
 - A file is UTF-8, UTF-16 with a byte-order mark, or declared as ISO-8859-1 or Windows-1252. If it's

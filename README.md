@@ -39,7 +39,8 @@ water that any mash step adds, so that the mash stays as thick. "Efficiency" the
 "Adjusted from" shows the file's.
 
 The two work alone or together. Nothing else is scaled, and an amount is rounded only once, when it's
-printed. A recipe that would be scaled from a BATCH_SIZE or an EFFICIENCY of zero is rejected.
+printed. A recipe is rejected if it would be scaled from a BATCH_SIZE of zero, or adjusted from an
+EFFICIENCY below 10 or above 100.
 
 ## Required fields
 
@@ -122,8 +123,9 @@ The proofs are about runs that don't crash, and they cover the middle of the job
 | In an accepted recipe, every record has each field that the built-in requirements ask of its type, unless the gap is excused. Your tables apply in full, whatever you allow. | That the built-in requirements match "Required fields" above, beyond the next row. |
 | Whatever you allow, each hop in an accepted recipe has a name, an alpha, an amount, a use and a time. Each mash step has a name, a type, a temperature and a time, and each infusion has its water. | |
 | No row of a table is skipped: each gives a requirement, or the table is refused. | |
-| A rejection lists every missing field that isn't excused, and each zero that the recipe would be scaled from. An excused gap never causes a rejection. | That a recipe that's rejected for something else gets no complaint about an excused gap. That each problem is listed once, and counted rightly. |
-| A recipe is accepted exactly when nothing is misplaced, every required field is there or excused, no value is refused, and it wouldn't be scaled from zero. So scaling lets no rejected recipe through. | Which values are refused as unreadable or impossible. |
+| A rejection lists every missing field that isn't excused, and each number that the recipe would be scaled from but can't be: a BATCH_SIZE of zero, or an EFFICIENCY that's outside 10 to 100 and isn't negative. An excused gap never causes a rejection. | That a recipe that's rejected for something else gets no complaint about an excused gap. That each problem is listed once, and counted rightly. |
+| A recipe is accepted exactly when nothing is misplaced, every required field is there or excused, no value is refused, and it wouldn't be scaled from such a number. So scaling lets no rejected recipe through. | Which values are refused as unreadable or impossible. |
+| No recipe is adjusted from an EFFICIENCY outside 10 to 100. | That a negative one gets a complaint. If it didn't, the check at run time below would stop the command. |
 | Without `--allow-missing`, no gap is excused. A recipe that's accepted without it is accepted with it, with the same records and scaling. No recipe is scaled from a missing BATCH_SIZE or EFFICIENCY. | |
 | There are as many sheets as accepted recipes. After a rejected recipe, or a record outside any recipe, the exit code isn't 0. | Which code it is, and that a valid file exits with 0. |
 | A table of items has one row for each item of its kind, in order, with a dash for a missing value. A summary line appears only for a value that the file has, or to say how that was scaled. | |

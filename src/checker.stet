@@ -88,8 +88,8 @@ pub fn judge(
   // It complains of no gap that's excused.
   claim if result is :rejected(problems) { asks_only_for(problems, rules) }
 
-  // It also names each zero that the recipe can't be scaled from.
-  claim if result is :rejected(problems) { names_zeros(problems, given.header, target) }
+  // It also names each number that the recipe can't be scaled from.
+  claim if result is :rejected(problems) { names_unscalable(problems, given.header, target) }
 
   // Nothing is rejected without cause, and nothing is accepted in spite of one.
   claim (result is :accepted(_)) == is_acceptable(given, further, target, allowed)
@@ -183,7 +183,7 @@ pub proof fn scaling_has_its_numbers(
 }
 
 spec fn is_scalable(header: Record, target: Target) -> Bool {
-  scaling.zero_fields(header, target).is_empty()
+  scaling.unscalable_fields(header, target).is_empty()
 }
 
 spec fn is_complete(record: Record, rules: [Requirement]) -> Bool {
@@ -213,8 +213,8 @@ spec fn asks_only_for(problems: [Problem], rules: [Requirement]) -> Bool {
   }
 }
 
-spec fn names_zeros(problems: [Problem], header: Record, target: Target) -> Bool {
-  every tag in scaling.zero_fields(header, target) {
+spec fn names_unscalable(problems: [Problem], header: Record, target: Target) -> Bool {
+  every tag in scaling.unscalable_fields(header, target) {
     any problem in problems {
       problem.subject == header.label() and problem.fault is :unscalable(named) and named == tag
     }
@@ -249,7 +249,7 @@ fn invalid_fields(record: Record) -> List<Fault> {
 }
 
 fn scaling_problems(header: Record, target: Target) -> List<Problem> {
-  scaling.zero_fields(header, target).map(tag => {
+  scaling.unscalable_fields(header, target).map(tag => {
     Problem { line: header.line, subject: header.label(), fault: :unscalable(tag) }
   })
 }
@@ -266,7 +266,10 @@ pub fn Problem.message(self) -> Text {
       "{@subject}: {requirement.tag} is missing (required {reason})"
     }
     :invalid(tag, objection) => "{@subject}: {tag} {objection}"
-    :unscalable(tag) => "{@subject}: {tag} is zero, so the recipe can't be scaled from it"
+    :unscalable(tag) => {
+      flaw = if tag == "EFFICIENCY" { "is outside 10 to 100" } else { "is zero" }
+      "{@subject}: {tag} {flaw}, so the recipe can't be scaled from it"
+    }
     :misplaced(parent) => "{@subject} doesn't belong inside <{parent}>"
     :misspelled(kind) => "{@subject} looks like a {kind.noun}, but isn't a <{kind.tag}>"
   }

@@ -131,15 +131,31 @@ fn scaled_messages(header: Str) -> List<Text> {
 test "both zeros of a mashed recipe are named" {
   mashed = changed(samples.header, "TYPE", each("All Grain", "partial MASH"))
   expect scaled_messages("{changed(mashed, "BATCH_SIZE", "0")},EFFICIENCY=0")
-    == ["BATCH_SIZE", "EFFICIENCY"].map(tag => {
-      "recipe 1 \"Ale\": {tag} is zero, so the recipe can't be scaled from it"
+    == ["BATCH_SIZE is zero", "EFFICIENCY is outside 10 to 100"].map(why => {
+      "recipe 1 \"Ale\": {why}, so the recipe can't be scaled from it"
     })
+}
+
+test "an efficiency's exact digits decide whether it's in range" {
+  mashed = changed(samples.header, "TYPE", each("All Grain", "Partial Mash"))
+  for percent in ["10", "1e1", "100.000", "1E2"] {
+    expect scaled_messages("{mashed},EFFICIENCY={percent}").is_empty()
+  }
+
+  for percent in ["-0", "1e-300", "9.99999999999999999999", "100.00000000000000000001", "1e300"] {
+    expect scaled_messages("{mashed},EFFICIENCY={percent}")
+      == [`recipe 1 "Ale": EFFICIENCY is outside 10 to 100, so the recipe can't be scaled from it`]
+  }
 }
 
 test "an efficiency adds no problem if it's missing, unreadable or not a mashed recipe's" {
   header = each(
-    changed(changed(samples.header, "TYPE", "All Grain"), "EFFICIENCY", each(none, "", "0%", "-1")),
-    changed("{samples.header},EFFICIENCY=0", "TYPE", each(none, "Extract", "Other")),
+    changed(
+      changed(samples.header, "TYPE", "All Grain"),
+      "EFFICIENCY",
+      each(none, "", "0%", "-1", "-0.001"),
+    ),
+    changed("{samples.header},EFFICIENCY={each(0, 720)}", "TYPE", each(none, "Extract", "Other")),
   )
   expect scaled_messages(header) == messages(mash_with(samples.step), header)
 }

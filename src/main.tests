@@ -459,7 +459,7 @@ test "--efficiency rejects a mashed recipe whose own is zero" with scenarios {
   input = traded.mild().replace("<EFFICIENCY>70", "<EFFICIENCY>0")
   with_tool(() => {
     expect run_command("--efficiency 70 -", input: input) == rejection([
-      `-:1: recipe 1 "Mild": EFFICIENCY is zero, so the recipe can't be scaled from it`,
+      `-:1: recipe 1 "Mild": EFFICIENCY is outside 10 to 100, so the recipe can't be scaled from it`,
       `-:1: recipe 1 "Mild" is rejected: 1 problem`,
     ])
     expect run_command(each("-", "--batch 20L -"), input: input).exit_code == 0

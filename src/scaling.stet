@@ -2,7 +2,7 @@
 import ./number { Number }
 import ./records { Record }
 import ./schema
-import ./target { Target }
+import ./target { Target, is_likely_efficiency }
 
 // What a recipe was written for, and what the brewer wants instead.
 pub data Change { original: Number, wanted: Number }
@@ -11,15 +11,16 @@ pub data Change { original: Number, wanted: Number }
 // How one recipe is scaled.
 pub data Scaling { batch: Change?, efficiency: Change? }
 
-// Returns the fields of a recipe's header that it would be scaled from, but that are zero.
-pub fn zero_fields(header: Record, target: Target) -> List<Text> {
+// Returns the fields of a recipe's header that it would be scaled from, but can't be.
+pub fn unscalable_fields(header: Record, target: Target) -> List<Text> {
   claim result.has("BATCH_SIZE") == (target.batch is not none and is_zero(header, "BATCH_SIZE"))
-  claim result.has("EFFICIENCY") == (is_adjusted(header, target) and is_zero(header, "EFFICIENCY"))
+  claim result.has("EFFICIENCY")
+    == (is_adjusted(header, target) and has_unlikely_efficiency(header))
   claim every tag in result { tag is "BATCH_SIZE" | "EFFICIENCY" }
 
   var tags = List<Text>()
   if target.batch is not none and is_zero(header, "BATCH_SIZE") { tags.push("BATCH_SIZE") }
-  if target.efficiency is not none and is_mashed(header) and is_zero(header, "EFFICIENCY") {
+  if target.efficiency is not none and is_mashed(header) and has_unlikely_efficiency(header) {
     tags.push("EFFICIENCY")
   }
 
@@ -36,6 +37,17 @@ fn is_zero(header: Record, tag: Str) -> Bool {
     == (header.text(tag) is some(text) and Number.read(text) is some(given) and given.top() == 0)
 
   number_in(header, tag) is some(stored) and stored.numerator.is_zero()
+}
+
+// One that's missing, unreadable or negative already has a complaint of its own.
+fn has_unlikely_efficiency(header: Record) -> Bool {
+  claim result
+    == (header.text("EFFICIENCY") is some(text)
+      and Number.read(text) is some(given)
+      and (0 <= given.top() < 10 * given.bottom() or given.top() > 100 * given.bottom()))
+
+  stored = number_in(header, "EFFICIENCY") else return false
+  stored.compare(0) >= 0 and not is_likely_efficiency(stored)
 }
 
 fn number_in(header: Record, tag: Str) -> Number? { Number.read(try header.text(tag)) }

@@ -31,10 +31,14 @@ pub Efficiency is Shown {
 pub Efficiency is FromText {
   misfit = "must be a percentage from 10 to 100, such as 65 or 72.5%"
 
-  // The lower limit catches a fraction, such as 0.65.
   fn read(written: Str) -> Efficiency? {
     percent = try Number.read(written.trim_suffix("%"))
-    if percent.compare(10) < 0 or percent.compare(100) > 0 { return none }
-    Efficiency { written, percent }
+    if is_likely_efficiency(percent) { Efficiency { written, percent } } else { none }
   }
+}
+
+// This goes for a recipe's efficiency as well as the brewer's. The lower limit catches a fraction,
+// such as 0.65.
+pub fn is_likely_efficiency(percent: Number) -> Bool {
+  percent.compare(10) >= 0 and percent.compare(100) <= 0
 }
