@@ -871,3 +871,43 @@ test "--batch alone takes a recipe with a mistyped efficiency" with scenarios {
       == CommandResult { stdout }
   })
 }
+
+const moss = "NAME=Irish moss,VERSION=1,TYPE=Fining,USE=Boil,TIME=15,AMOUNT=0.01"
+
+test "equipment, water and other ingredients are named wherever they stand" with scenarios {
+  misc = "<MISC>{samples.fields(moss)}</MISC>"
+  water = "<WATER>{samples.fields("NAME=Burton,VERSION=1,AMOUNT=20,CALCIUM=295")}</WATER>"
+  equipment = listed("EQUIPMENT", "NAME=Kettle,VERSION=1")
+  input = traded.file_of([
+    traded.dry_extract("NAME=Loose moss,EFFICIENCY=75", misc),
+    traded.dry_extract(
+      "NAME=All three,EFFICIENCY=75",
+      "<MISCELLANEOUS>{misc}{misc}</MISCELLANEOUS>{water}{equipment}",
+    ),
+    traded.dry_extract("NAME=Moss in a hop,EFFICIENCY=75").replace("</HOP>", "{misc}</HOP>"),
+    traded.dry_extract("NAME=Blanks,EFFICIENCY=75", "<MISC/><WATER><NAME> </NAME></WATER>"),
+  ])
+  start = "In the file, but not checked or shown:"
+  stdout = [
+    dry_extract_sheet("Loose moss"),
+    "{start} miscellaneous ingredients.\n",
+    dry_extract_sheet("All three"),
+    "{start} equipment, water profiles, miscellaneous ingredients.\n",
+    dry_extract_sheet("Moss in a hop"),
+    "{start} miscellaneous ingredients.\n",
+    dry_extract_sheet("Blanks"),
+  ].join("\n")
+  with_tool(() => {
+    expect run_command("-", input: input) == CommandResult { stdout }
+  })
+}
+
+test "a MISC directly in HOPS rejects its recipe" with scenarios {
+  input = traded.extract("Kit").replace("<HOPS>", "<HOPS><MISC>{samples.fields(moss)}</MISC>")
+  with_tool(() => {
+    expect run_command("-", input: input) == rejection([
+      "-:1: <MISC> doesn't belong inside <HOPS>",
+      `-:1: recipe 1 "Kit" is rejected: 1 problem`,
+    ])
+  })
+}
