@@ -313,3 +313,45 @@ test "allowing gaps changes nothing for a recipe that has none" (seed: u64, syst
   expect on_file(file, [], system, target, allowances(any_allowed(edit rng)))
     == on_file(file, [], system, target)
 }
+
+// Puts the XML in any of the recipe's records, inside up to three other elements.
+fn hide(edit recipe: drafts.DraftRecipe, xml: Str, edit rng: Rng) {
+  var hidden = Text(xml)
+  for _ in 0..rng.below(4) {
+    tag = ["MISCELLANEOUS", "EQUIPMENTS", "EXTRAS", "beer:more"][rng.below(4)]
+    hidden = "<{tag}>{hidden}</{tag}>"
+  }
+
+  // What follows VERSION, which every record has, is directly in the record.
+  at = rng.below(recipe.parts.size + 1)
+  edit record = if at < recipe.parts.size { recipe.parts[at] } else { recipe.header }
+  record.values["VERSION"] += "</VERSION>{hidden}<VERSION>"
+}
+
+test "a sheet names just the kinds of record that are hidden in it, and is otherwise the same" (
+  seed: u64,
+) {
+  var rng = random.new(seed)
+  var recipe = drafts.complete_recipe(edit rng), names = List<Text>()
+  other = drafts.complete_recipe(edit rng)
+  var expected = on_file(drafts.file_of([recipe, other]), [], :metric)
+  for (kind, name) in [
+    ("EQUIPMENT", "equipment"),
+    ("WATER", "water profiles"),
+    ("MISC", "miscellaneous ingredients"),
+  ] {
+    for _ in 0..rng.below(3) {
+      tag = if rng.below(4) == 0 { kind.lower_ascii() } else { Text(kind) }
+      text = ["Moss", "0", "", " \t"][rng.below(4)]
+      inner = [Text(text), "<NAME>{text}</NAME>", "<A/><B><C>{text}</C></B>"][rng.below(3)]
+      hide(edit recipe, "<{tag}>{inner}</{tag}>", edit rng)
+      if not text.is_blank() { names.push_unique(name) }
+    }
+  }
+
+  if not names.is_empty() {
+    expected.sheets[0] += "\nIn the file, but not checked or shown: {names.join(", ")}.\n"
+  }
+
+  expect on_file(drafts.file_of([recipe, other]), [], :metric) == expected
+}
