@@ -24,6 +24,7 @@
 11. `--allow-missing` never excuses a value that's unreadable or impossible, or the lack of a BATCH_SIZE or
     an EFFICIENCY that the recipe would be scaled from.
 12. No recipe is ever adjusted from an EFFICIENCY outside 10 to 100.
+13. A printed recipe that has equipment, water or a miscellaneous ingredient anywhere in it says so.
 
 ## Other rules
 - Each recipe in a file is judged by itself, so the valid ones are printed even if another is rejected.
@@ -46,12 +47,14 @@
   or one of an item's types (a USE of Boil, say) and another type or number. MISC is exempt. With less
   than that, as in `<STEPS><STEP>` with only a temperature and a time, it's ignored.
 - A record that's out of place, such as a HOP outside HOPS, rejects its recipe, and so does an unknown
-  record inside a list, or a known field that stands directly in one and isn't blank.
+  record inside a list, or a known field that stands directly in one and isn't blank. A MISC, a WATER
+  or an EQUIPMENT is out of place only if it holds elements and stands directly in a list such as HOPS.
 - So does an AMOUNT, ALPHA, STEP_TEMP, STEP_TIME or INFUSE_AMOUNT directly in a RECIPE or a MASH.
 - A record outside any recipe, even an empty HOP, is reported and gives exit code 1. So does a known
   field there, unless it's blank.
 - A list of only words, as in `<HOPS>Saaz</HOPS>`, rejects the recipe. Bare text beside a list's elements
   or a record's fields is ignored, and so is `<HOPP>Saaz</HOPP>` in a list, as an unknown field.
+- A fermentation schedule or carbonation is named only for a field that's directly in the RECIPE.
 - A MASH or a STYLE whose fields are all blank counts as absent. A mash may have no steps, even for
   All Grain.
 - Yeast is a volume unless AMOUNT_IS_WEIGHT is TRUE, as BeerXML says.

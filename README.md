@@ -97,9 +97,12 @@ apply in full, even to a field that you've allowed to be missing.
 ## What's left out
 
 Equipment, water profiles, miscellaneous ingredients, the fermentation schedule and carbonation aren't
-checked or shown, and a printed recipe ends by naming those that it has. Nor are a style's ranges,
-tasting notes, an ingredient's notes and minor details, or the display fields that programs add, such as
-DECOCTION_AMT, though a table can require that they're there. Nothing is estimated, such as bitterness.
+checked or shown, and a printed recipe ends by naming those that it has. An EQUIPMENT, a WATER or a MISC
+counts wherever it stands in the recipe, unless it's wholly blank.
+
+Also left out, but not named, are a style's ranges, tasting notes, an ingredient's notes and minor details,
+and the display fields that programs add, such as DECOCTION_AMT, though a table can require that they're
+there. Nothing is estimated, such as bitterness.
 
 ## What's proved, and what's tested
 
@@ -118,7 +121,7 @@ The proofs are about runs that don't crash, and they cover the middle of the job
 
 | Proved | Only tested |
 |-|-|
-| Every properly tagged item in a RECIPE is found, once and in order, with just its fields that aren't blank. Otherwise the recipe is rejected. | Noticing a misspelled item. That a well-placed item isn't called misplaced. Finding the MASH and the STYLE. |
+| Every properly tagged item in a RECIPE is found, once and in order, with just its fields that aren't blank. Otherwise the recipe is rejected. | Noticing a misspelled item. That a well-placed item isn't called misplaced. Finding the MASH and the STYLE. Noticing equipment, water and miscellaneous ingredients, and naming them in the last line. |
 | A recipe is rejected if an item's name, type, amount, alpha, use, time or step temperature stands loose in a list, such as MASH_STEPS. | Other loose fields, and unknown records in a list. |
 | In an accepted recipe, every record has each field that the built-in requirements ask of its type, unless the gap is excused. Your tables apply in full, whatever you allow. | That the built-in requirements match "Required fields" above, beyond the next row. |
 | Whatever you allow, each hop in an accepted recipe has a name, an alpha, an amount, a use and a time. Each mash step has a name, a type, a temperature and a time, and each infusion has its water. | |

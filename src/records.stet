@@ -29,7 +29,16 @@ pub data Record { kind: Kind, position: Int, line: Int, fields: Map<Text, Value>
 // of item that it seems to be, if its tag says otherwise.
 pub data Stray { tag: Text, line: Int, parent: Text, resembles: Kind? = none }
 
-pub data Recipe { header: Record, parts: List<Record> = [], strays: List<Stray> = [] }
+// The kinds of record that aren't read. They may stand anywhere, and are only noticed.
+const unread_tags: List<Text> = ["EQUIPMENT", "WATER", "MISC"]
+
+// `unread` has those of `unread_tags` that are anywhere in the recipe, and aren't blank.
+pub data Recipe {
+  header: Record,
+  parts: List<Record> = [],
+  strays: List<Stray> = [],
+  unread: List<Text>,
+}
 
 // `strays` are those outside any recipe.
 pub data Document { recipes: List<Recipe> = [], strays: List<Stray> = [] }
@@ -98,7 +107,8 @@ pub fn read_document(root: Element) -> Document {
 fn read_recipe(element: Element, position: Int) -> Recipe {
   claim is_all_of(result, element)
 
-  var recipe = Recipe { header: read_record(element, :recipe, position) }
+  unread = unread_tags.filter(tag => element.has_text_in(tag))
+  var recipe = Recipe { header: read_record(element, :recipe, position), unread }
   var counts = Map<Kind, Int>()
   recipe.collect(element, "RECIPE", edit counts)
   recipe

@@ -78,12 +78,12 @@ const step_columns: [Column] = [
   ("END_TEMP", "End"),
 ]
 
-// The parts of a recipe that this program leaves out, with their fields. The sheet names those that
-// the file has.
+// The parts of a recipe that this program leaves out, with the tags of their fields and records.
+// The sheet names those that the file has.
 const left_out: [(Str, List<Text>)] = [
   ("equipment", ["EQUIPMENT"]),
-  ("water profiles", ["WATERS"]),
-  ("miscellaneous ingredients", ["MISCS"]),
+  ("water profiles", ["WATERS", "WATER"]),
+  ("miscellaneous ingredients", ["MISCS", "MISC"]),
   (
     "fermentation schedule",
     [
@@ -119,7 +119,7 @@ pub fn render(accepted: Accepted, system: System) -> Text {
     section("Mash", unicode.format_table(facts(recipe.parts_of(:mash), mash_summary, view), [])),
     section("Mash steps", listing(recipe, :mash_step, step_columns, view)),
     section("Notes", notes(recipe.header)),
-    omissions(recipe.header),
+    omissions(recipe),
   ]
     .filter(part => not part.is_empty())
     .join("\n")
@@ -291,9 +291,10 @@ fn notes(header: Record) -> Text {
     .join("\n")
 }
 
-fn omissions(header: Record) -> Text {
-  names =
-    left_out.filter(((_, tags)) => tags.any(tag => header.fields.has(tag))).map(((name, _)) => name)
+fn omissions(recipe: Recipe) -> Text {
+  names = left_out
+    .filter(((_, tags)) => tags.any(tag => recipe.header.fields.has(tag) or recipe.unread.has(tag)))
+    .map(((name, _)) => name)
   if names.is_empty() {
     ""
   } else {

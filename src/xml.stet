@@ -31,6 +31,13 @@ pub fn Element.has_text(self) -> Bool {
   @text.chars.any(c => not c.is_space()) or @children.any(child => child.has_text())
 }
 
+// Returns whether an element below this one has this name, in any case, and has text.
+pub fn Element.has_text_in(self, name: Str) -> Bool {
+  @children.any(child => {
+    if child.name.equals_no_case_ascii(name) { child.has_text() } else { child.has_text_in(name) }
+  })
+}
+
 pub fn is_name(text: Str) -> Bool {
   var input = scan.new(text)
   not eat_name(edit input).is_empty() and input.is_at_end()

@@ -64,6 +64,20 @@ tag=$(head -c 4000000 /dev/zero | tr '\0' X)
 } > long-tag.xml
 expect_exit 0 timeout 20 "$PROGRAM" long-tag.xml
 
+# Water is noticed at a depth of 250, after 300,000 blank elements in MISCs that are as deep.
+{
+  write_recipe 0 '' | sed '$d'
+  echo '</HOPS>'
+  awk 'function put(text, count) { while (count-- > 0) print text }
+    BEGIN {
+      put("<MISC>", 250); put("<A/>", 300000); put("</MISC>", 250)
+      put("<A>", 250); print "<WATER>Burton</WATER>"; put("</A>", 250)
+    }'
+  echo '</RECIPE></RECIPES>'
+} > deep.xml
+expect_exit 0 timeout 20 "$PROGRAM" deep.xml
+expect_text out 'not checked or shown: water profiles.'
+
 # A recipe that couldn't be written doesn't count as printed.
 if [ -c /dev/full ]; then
   expect_exit 3 sh -c '"$PROGRAM" complete.xml > /dev/full'
