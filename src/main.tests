@@ -911,3 +911,41 @@ test "a MISC directly in HOPS rejects its recipe" with scenarios {
     ])
   })
 }
+
+test "a yeast's row says whether it's for the secondary, if any yeast does" with scenarios {
+  input = traded.file_of([
+    traded.with_yeasts("Old ale", [
+      "NAME=London Ale,ADD_TO_SECONDARY=FALSE",
+      "NAME=Brettanomyces,ADD_TO_SECONDARY=true",
+      "NAME=House",
+    ]),
+    traded.with_yeasts("Mild", ["NAME=London Ale,ADD_TO_SECONDARY= "]),
+  ])
+  stdout = """
+    {dry_extract_sheet("Old ale")}
+    Yeast
+      Name             Amount  Type  Form    Attenuation  Secondary
+      London Ale     100.0 mL  Ale   Liquid        75.0%  FALSE
+      Brettanomyces  100.0 mL  Ale   Liquid        75.0%  TRUE
+      House          100.0 mL  Ale   Liquid        75.0%  -
+
+    {dry_extract_sheet("Mild")}
+    Yeast
+      Name          Amount  Type  Form    Attenuation
+      London Ale  100.0 mL  Ale   Liquid        75.0%
+
+    """
+  with_tool(() => {
+    expect run_command("-", input: input) == CommandResult { stdout }
+  })
+}
+
+test "an ADD_TO_SECONDARY that isn't TRUE or FALSE rejects its recipe" with scenarios {
+  input = traded.with_yeasts("Old ale", ["NAME=Brettanomyces,ADD_TO_SECONDARY=later"])
+  with_tool(() => {
+    expect run_command("-", input: input) == rejection([
+      `-:1: yeast 1 "Brettanomyces": ADD_TO_SECONDARY is "later", but has to be one of TRUE, FALSE`,
+      `-:1: recipe 1 "Old ale" is rejected: 1 problem`,
+    ])
+  })
+}

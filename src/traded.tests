@@ -112,4 +112,11 @@ pub fn dry_extract(details: Str, more: Str = "") -> Text {
   ])
 }
 
+// Each of `yeasts` has the name, and any other fields.
+pub fn with_yeasts(name: Str, yeasts: [Str]) -> Text {
+  liquid = "TYPE=Ale,FORM=Liquid,AMOUNT=0.1,ATTENUATION=75"
+  records = yeasts.map(details => record("YEAST", "{details},{liquid}"))
+  dry_extract("NAME={name},EFFICIENCY=75", "<YEASTS>{records.join("")}</YEASTS>")
+}
+
 pub fn file_of(recipes: [Text]) -> Text { "<RECIPES>{recipes.join("")}</RECIPES>" }
