@@ -74,6 +74,7 @@ pub fn fields_of(kind: Str) -> List<Field> {
       optional("ATTENUATION", "Attenuation", percent),
       optional("MIN_TEMPERATURE", "Min", degrees),
       optional("MAX_TEMPERATURE", "Max", degrees),
+      optional("ADD_TO_SECONDARY", "Secondary", :choice("TRUE,FALSE")),
     ]
     "MASH" => [
       required("NAME", "Profile", :text),

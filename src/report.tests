@@ -355,3 +355,23 @@ test "a sheet names just the kinds of record that are hidden in it, and is other
 
   expect on_file(drafts.file_of([recipe, other]), [], :metric) == expected
 }
+
+test "two items that differ in a choice, such as when to add them, never look alike" (seed: u64) {
+  var rng = random.new(seed)
+  header = drafts.complete_record("RECIPE", edit rng)
+  mash = drafts.complete_record("MASH", edit rng)
+  kind = ["FERMENTABLE", "HOP", "YEAST", "MASH_STEP"][rng.below(4)]
+  var item = drafts.complete_record(kind, edit rng)
+  if kind == "MASH_STEP" { item.values["INFUSE_AMOUNT"] = "12" }  // Then any TYPE is complete.
+  for field in drafts.fields_of(kind) {
+    :choice(choices) = field.holds else continue
+    var sheets = Set<Text>()
+    for choice in choices.split(',') {
+      item.values[field.tag] = choice
+      file = drafts.file_of([drafts.DraftRecipe { header, parts: [mash, item] }])
+      sheets.extend(on_file(file, [], :metric).sheets)
+    }
+
+    expect sheets.size == choices.split(',').count()
+  }
+}
