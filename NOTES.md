@@ -1,6 +1,9 @@
 # Notes
 
 ## Open questions
+- Should an ADD_TO_SECONDARY that stands loose in a list, such as YEASTS, be ignored? It's a known field,
+  so it's reported as out of place, just as ADD_AFTER_BOIL is. Its ticket asks that it work like that one,
+  but also that other answers stay the same. To ignore it could leave a yeast for the secondary unmarked.
 - Should `--allow-missing` ever excuse a hop or a mash step? Its ticket says that a recipe isn't rejected
   because "one of its records" lacks the field, but SPEC.md and rule 1 say that such a hop or step must
   reject it, and the ticket names neither. Rule 1 is kept. So allowing AMOUNT excuses only a fermentable
@@ -58,6 +61,8 @@
 - A MASH or a STYLE whose fields are all blank counts as absent. A mash may have no steps, even for
   All Grain.
 - Yeast is a volume unless AMOUNT_IS_WEIGHT is TRUE, as BeerXML says.
+- The Yeast table's last column, "Secondary", has ADD_TO_SECONDARY, as "After boil" has a fermentable's
+  ADD_AFTER_BOIL. Each shows TRUE, FALSE or a dash, and is left out if no row has the field.
 - US units are pounds for fermentables, ounces for hops, gallons for the batch, quarts for mash water,
   and ounces or fluid ounces for yeast. Dry hops are timed in days in both systems.
 - A tie rounds away from zero. Apart from a temperature, a quantity that isn't zero but would round to

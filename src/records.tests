@@ -47,6 +47,8 @@ test "a field that stands directly in a list isn't skipped" {
   expect strays(each(loose, "<MASH>{loose}</MASH>")) == ["{list}/NAME"]
   expect strays("<HOPS><HOP/><TIME>5</TIME><HOP/><YIELD>80</YIELD></HOPS>")
     == ["HOPS/TIME", "HOPS/YIELD"]
+  expect strays("<YEASTS><YEAST/><ADD_TO_SECONDARY>TRUE</ADD_TO_SECONDARY></YEASTS>")
+    == ["YEASTS/ADD_TO_SECONDARY"]
 }
 
 test "a list may hold a blank field, or an unknown one" {

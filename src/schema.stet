@@ -34,6 +34,7 @@ pub table format_of(kind: Kind, tag: Str) -> Format? {
   :yeast       | "FORM"                                 => :choice(["Liquid", "Dry", "Slant", "Culture"])
   :yeast       | "AMOUNT"                               => :quantity(:small_volume)
   :yeast       | "AMOUNT_IS_WEIGHT"                     => :choice(["TRUE", "FALSE"])
+  :yeast       | "ADD_TO_SECONDARY"                     => :choice(["TRUE", "FALSE"])
   :yeast       | "LABORATORY" or "PRODUCT_ID"           => :text
   :yeast       | "MIN_TEMPERATURE" or "MAX_TEMPERATURE" => :quantity(:temperature)
   :yeast       | "ATTENUATION"                          => :quantity(:share)

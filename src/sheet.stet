@@ -66,6 +66,7 @@ const yeast_columns: [Column] = [
   ("ATTENUATION", "Attenuation"),
   ("MIN_TEMPERATURE", "Min"),
   ("MAX_TEMPERATURE", "Max"),
+  ("ADD_TO_SECONDARY", "Secondary"),
 ]
 
 const step_columns: [Column] = [
