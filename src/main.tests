@@ -949,3 +949,54 @@ test "an ADD_TO_SECONDARY that isn't TRUE or FALSE rejects its recipe" with scen
     ])
   })
 }
+
+test "a brewery's recipe has a scale factor that's fine enough to use" with scenarios {
+  summary: List<Str> = [
+    "Type          All Grain",
+    "Batch size    4.00 L",
+    "Scaled from   1174.00 L",
+    "Scale factor  0.003407",
+    "Boil size     4.43 L",
+    "Boil time     60 min",
+    "Efficiency    75.0%",
+  ]
+  stdout = single_malt_sheet("Brewery", summary, "0.784 kg", "6.1 g", "2.11 L")
+  with_tool(() => {
+    expect run_command("--batch 4L -", input: traded.brewery()) == CommandResult { stdout }
+  })
+}
+
+test "a scale factor has six places just when it's below a tenth" with scenarios {
+  (name, liters, malt, hops, original, factor, scaled_malt) = each(
+    ("A tenth", "40", "6", "0.06", "40.00", "0.100", "0.600"),
+    ("Under a tenth", "40.01", "6", "0.06", "40.01", "0.099975", "0.600"),
+    ("Barely under", "40.0000001", "6", "0.06", "40.00", "0.100000", "0.600"),
+    ("A tie", "512", "77", "0.77", "512.00", "0.007813", "0.602"),
+    ("The last tie", "8000000", "1200000", "12000", "8000000.00", "0.000001", "0.600"),
+    ("A lake", "10000000", "1500000", "15000", "10000000.00", "<0.000001", "0.600"),
+  )
+  stdout = """
+    {name}
+    {"=".repeat(name.size)}
+    Type          Extract
+    Batch size    4.00 L
+    Scaled from   {original} L
+    Scale factor  {factor}
+    Boil size     4.00 L
+    Boil time     60 min
+    Efficiency    75.0%
+
+    Fermentables
+      Name         Amount  Type         Yield   Color
+      Light DME  {scaled_malt} kg  Dry Extract  80.0%  3.0 °L
+
+    Hops
+      Name    Amount  Use     Time  Alpha
+      Fuggle   6.0 g  Boil  60 min   4.5%
+
+    """
+  with_tool(() => {
+    expect run_command("--batch 4L -", input: traded.full_boil(name, liters, malt, hops))
+      == CommandResult { stdout }
+  })
+}

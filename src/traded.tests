@@ -119,4 +119,21 @@ pub fn with_yeasts(name: Str, yeasts: [Str]) -> Text {
   dry_extract("NAME={name},EFFICIENCY=75", "<YEASTS>{records.join("")}</YEASTS>")
 }
 
+pub fn brewery() -> Text {
+  header = "NAME=Brewery,TYPE=All Grain,BATCH_SIZE=1174,BOIL_SIZE=1300,BOIL_TIME=60,EFFICIENCY=75"
+  record("RECIPE", header, [
+    list_of("FERMENTABLE", ["NAME=Pale malt,TYPE=Grain,AMOUNT=230,YIELD=80,COLOR=3"]),
+    list_of("HOP", ["{mild_fuggle},AMOUNT=1.8"]),
+    mash(["NAME=Rest,TYPE=Infusion,STEP_TEMP=66,STEP_TIME=60,INFUSE_AMOUNT=620"]),
+  ])
+}
+
+pub fn full_boil(name: Str, liters: Str, malt: Str, hops: Str) -> Text {
+  sizes = "BATCH_SIZE={liters},BOIL_SIZE={liters}"
+  record("RECIPE", "NAME={name},TYPE=Extract,{sizes},BOIL_TIME=60,EFFICIENCY=75", [
+    list_of("FERMENTABLE", ["NAME=Light DME,TYPE=Dry Extract,AMOUNT={malt},YIELD=80,COLOR=3"]),
+    list_of("HOP", ["{mild_fuggle},AMOUNT={hops}"]),
+  ])
+}
+
 pub fn file_of(recipes: [Text]) -> Text { "<RECIPES>{recipes.join("")}</RECIPES>" }
