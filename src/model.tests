@@ -111,7 +111,8 @@ fn fact_lines(record: Draft, field: Field, view: View) -> List<Text> {
   line = "{field.heading} {cell(record, field, view)}"
   original = cell(record, field, View { in_us_units: view.in_us_units })
   if field.tag == "BATCH_SIZE" and view.scale_factor is some(factor) {
-    return [line, "Scaled from {original}", "Scale factor {quantity(1_000_000, "", [factor])}"]
+    unit = if 10 * factor.0 < factor.1 { "small factor" } else { "" }
+    return [line, "Scaled from {original}", "Scale factor {quantity(1_000_000, unit, [factor])}"]
   }
 
   if field.tag == "EFFICIENCY" and view.grain_factor is some((_, percent)) {
@@ -164,17 +165,18 @@ fn factors_of(record: Draft, tag: Str, view: View) -> List<Factor> {
 
 // A unit's size as a fraction of what BeerXML stores, and the places that it's printed to.
 table size_and_places(unit: Str) -> (Int, Int, Int) {
-  "kg" or ""  => (1, 1, 3)
-  "g" or "mL" => (1, 1000, 1)
-  "L"         => (1, 1, 2)
-  "lb"        => (45_359_237, 100_000_000, 2)
-  "oz"        => (28_349_523_125, 1_000_000_000_000, 2)
-  "gal"       => (3_785_411_784, 1_000_000_000, 2)
-  "qt"        => (946_352_946, 1_000_000_000, 2)
-  "fl oz"     => (295_735_295_625, 10_000_000_000_000, 2)
-  "°F"        => (5, 9, 1)
-  "d"         => (1440, 1, 2)
-  else        => (1, 1, 1)
+  "kg" or ""     => (1, 1, 3)
+  "small factor" => (1, 1, 6)
+  "g" or "mL"    => (1, 1000, 1)
+  "L"            => (1, 1, 2)
+  "lb"           => (45_359_237, 100_000_000, 2)
+  "oz"           => (28_349_523_125, 1_000_000_000_000, 2)
+  "gal"          => (3_785_411_784, 1_000_000_000, 2)
+  "qt"           => (946_352_946, 1_000_000_000, 2)
+  "fl oz"        => (295_735_295_625, 10_000_000_000_000, 2)
+  "°F"           => (5, 9, 1)
+  "d"            => (1440, 1, 2)
+  else           => (1, 1, 1)
 }
 
 // The stored value isn't negative.
@@ -199,7 +201,8 @@ fn quantity(millionths: Int, unit: Str, factors: [Factor]) -> Text {
   }
 
   match unit {
-    "" | "%" => "{digits}{unit}"
+    "" | "small factor" => digits
+    "%" => "{digits}%"
     "min" | "d" => "{digits.without_trailing_zeros()} {unit}"
     else => "{digits} {unit}"
   }

@@ -162,7 +162,17 @@ pub type StoredIn =
 // What rounds to zero may be given as less than one step.
 pub spec fn is_faithful(text: Str, stored: Number, stored_in: StoredIn, system: System) -> Bool {
   opaque
-  any unit: Unit { unit.is_for(stored_in, system) and unit.gives(text, stored) }
+  any unit: Unit {
+    unit.is_for(stored_in, system)
+      and unit.gives(text, stored)
+      and (stored_in != :ratio or unit.is_fine_enough_for(stored))
+  }
+}
+
+// The brewer multiplies by a ratio, so its last digit is worth at most a hundredth of it, or else
+// at most a millionth.
+spec fn Unit.is_fine_enough_for(self, ratio: Number) -> Bool {
+  ratio.top() * 10.power(@places) >= 100 * ratio.bottom() or @places >= 6
 }
 
 spec fn Unit.gives(self, text: Str, stored: Number) -> Bool {
