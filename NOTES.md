@@ -67,6 +67,7 @@
   and ounces or fluid ounces for yeast. Dry hops are timed in days in both systems.
 - A tie rounds away from zero. Apart from a temperature, a quantity that isn't zero but would round to
   it is printed as, say, `<0.01 oz`.
+- The exact scale factor decides its places, so 0.0999999 is `0.100000`, and a tiny one is `<0.000001`.
 - SIZE and PERCENT take a number as a file writes it, so `.5gal` and `2e1L` will do. The only space
   allowed is a single one before SIZE's unit. If either is repeated, only its last value is read.
 - Each `--allow-missing` takes one tag, with no spaces or commas. To give the same one twice is harmless.

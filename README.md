@@ -28,7 +28,7 @@ A recipe's *scale factor* is SIZE divided by its BATCH_SIZE. That multiplies the
 size, the amount of every fermentable, hop and yeast, and the water that any mash step adds. The boil
 size is scaled in plain proportion, with no allowance for your own kettle's boil-off. Under "Batch size",
 "Scaled from" has the file's size, and "Scale factor" has the factor, for the spices and finings that
-the sheet leaves out.
+the sheet leaves out. The factor has three places, or six if it's below 0.1.
 
 **`--efficiency PERCENT`** adjusts each All Grain or Partial Mash recipe to your efficiency. PERCENT is a
 number from 10 to 100, and a `%` may follow it. It changes nothing in an Extract recipe.
@@ -133,6 +133,7 @@ The proofs are about runs that don't crash, and they cover the middle of the job
 | There are as many sheets as accepted recipes. After a rejected recipe, or a record outside any recipe, the exit code isn't 0. | Which code it is, and that a valid file exits with 0. |
 | A table of items has one row for each item of its kind, in order, with a dash for a missing value. A summary line appears only for a value that the file has, or to say how that was scaled. | |
 | A printed quantity is the file's number, after any scaling, to within half of its last digit. Its unit suits the field and the system that you asked for, and uses the legal pound and gallon. What rounds to zero may be given as, say, `<0.01 oz`. | Which suitable unit is used, such as pounds or ounces. The count of places, ties, and when `<` is used. |
+| "Scale factor" is within 0.5% of the exact factor, or else within half a millionth of it. One that rounds to zero may be `<0.000001`. | That it has six places just when it's below 0.1. |
 | Before rounding, every weight and volume is the stored one times exactly the scale factor, and the grain factor where that applies. An adjusted efficiency is yours, and no other number changes. "Scaled from", "Scale factor" and "Adjusted from" give the right numbers. | |
 | Before rounding, no number changes without `--batch` or `--efficiency`. No amount changes when a recipe is scaled to its own size and efficiency, and no item's amount is scaled to zero. | |
 

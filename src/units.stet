@@ -4,7 +4,7 @@ import ./number { Bound, Number }
 
 pub type System = metric | us
 
-type Places = Int where 1 <= it <= 3
+type Places = Int where 1 <= it <= 6
 type Divisor = Int where it > 0
 
 // A stored value x is (x * times / per + plus) of the unit. The ratios are exact, from the legal
@@ -27,6 +27,7 @@ pub table Unit | suffix: Str | places: Places | times: Int      | per: Divisor  
   lovibond     | " °L"       | 1              | 1               | 1             | 0
   srm          | " SRM"      | 1              | 1               | 1             | 0
   plain        | ""          | 3              | 1               | 1             | 0
+  fine         | ""          | 6              | 1               | 1             | 0
 }
 
 // What a field measures, which gives its units and the range of its stored value.
@@ -50,11 +51,7 @@ pub table Measure | metric: Unit | us: Unit     | least: Bound | most: Bound? {
 pub fn Measure.show(self, stored: Number, system: System) -> Text {
   claim is_faithful(result, stored, @stored_in(), system)
 
-  unit = match system {
-    :metric => @metric
-    :us => @us
-  }
-
+  unit = @unit_for(stored, system)
   steps = unit.convert(stored)
 
   // A pinch of something mustn't read as none of it.
@@ -62,6 +59,15 @@ pub fn Measure.show(self, stored: Number, system: System) -> Text {
   text = if is_pinch { "<{unit.format(Integer.from_int(1))}" } else { unit.format(steps) }
   prove unit.gives(text, stored)
   text
+}
+
+// The brewer multiplies by a factor, so a small one needs more places.
+fn Measure.unit_for(self, stored: Number, system: System) -> Unit {
+  if self == :factor and stored.compare(0.1) < 0 { return :fine }
+  match system {
+    :metric => @metric
+    :us => @us
+  }
 }
 
 // Returns the quantity as a count of the unit's last digit, so 1.25 lb is 125.
@@ -101,7 +107,7 @@ spec fn Unit.exactly(self, n: Int, d: Int) -> (Int, Int) {
   }
 }
 
-fn Unit.steps_per_unit(self) -> Int { [1, 10, 100, 1000][@places] }
+fn Unit.steps_per_unit(self) -> Int { 10.pow(@places) }
 
 fn Unit.format(self, steps: Integer) -> Text {
   claim @spells(result, steps.value())

@@ -31,6 +31,11 @@ test "the stored digits decide the rounding, and a tie goes away from zero" {
   expect shown(:large_weight, "45359237e30", :us) == "1{"0".repeat(38)}.00 lb"
 }
 
+test "only a factor gets more places when it's small" {
+  expect both(:factor, "0.05") == "0.050000 = 0.050000"
+  expect both(:gravity, "0.05") == "0.050 = 0.050"
+}
+
 test "only zero is shown as zero" {
   expect both(:small_weight, "0") == "0.0 g = 0.00 oz"
   expect both(:small_weight, "0.00001") == "<0.1 g = <0.01 oz"
