@@ -1000,3 +1000,32 @@ test "a scale factor has six places just when it's below a tenth" with scenarios
       == CommandResult { stdout }
   })
 }
+
+// The pale ale with an é in its name, as the byte E9.
+fn accented_pale_ale(encoding: Str) -> List<u8> {
+  (start, rest) = pale_ale.utf8_lossy().cut_text("Pale Ale")
+  concat([
+    start.replace("ISO-8859-1", encoding),
+    "P",
+    [0xe9],
+    "le Ale",
+    rest else panic("it has a name"),
+  ])
+}
+
+test "a file is read as Latin-1 however it spells that" with scenarios {
+  encoding = each("ISO-8859-1", "ISO_8859-1", "latin-1", "ISO8859_1", "Cp1252")
+  stdout = pale_ale_in_us_units.utf8_lossy().replace("Towpath Pale", "Towpath Péle")
+  with_tool(() => {
+    scenarios.write_file("accented.xml", accented_pale_ale(encoding))
+    expect run_command("--units us accented.xml") == CommandResult { stdout }
+  })
+}
+
+test "a file that declares another encoding isn't read as Latin-1" with scenarios {
+  with_tool(() => {
+    scenarios.write_file("accented.xml", accented_pale_ale("ISO-8859-15"))
+    expect run_command("accented.xml")
+      == rejection(["accented.xml:1: this isn't text in UTF-8, UTF-16 or a declared ISO-8859-1"])
+  })
+}
