@@ -77,8 +77,9 @@
   recipe isn't being adjusted.
 - A table with a mistake stops the run before any recipe is checked. A misspelled field isn't a mistake
   that can be seen, so it's reported as missing from each record that its row applies to.
-- A file is UTF-8, UTF-16 with a byte-order mark, or declared as ISO-8859-1 or Windows-1252. If it's
-  valid UTF-8, it's read as that whatever it declares.
+- A file is UTF-8, UTF-16 with a byte-order mark, or declared as ISO-8859-1, Latin1, Windows-1252 or
+  Cp1252, ignoring case, hyphens and underscores. All four are read as Windows-1252. If it's valid UTF-8,
+  it's read as that whatever it declares.
 - Faults of XML that leave the records clear are let through, such as a control character, a repeated
   attribute or `--` in a comment.
 - To protect memory, a DOCTYPE with its own declarations, nesting beyond 256 levels and a number with

@@ -24,10 +24,13 @@ fn from_utf16(bytes: [u8], read_unit: fn([u8]) -> u16?) -> Text? {
   Text.from_utf16(units)
 }
 
+// Programs differ on the case of an encoding's name, and on its hyphens and underscores.
 fn declares_latin1(bytes: [u8]) -> Bool {
   declaration = bytes.cut('>').0.trim().lower_ascii()
-  declaration.starts_with("<?xml") and ["iso-8859-1", "latin1", "windows-1252"].any(name => {
-    declaration.contains("\"{name}\"") or declaration.contains("'{name}'")
+  if not declaration.starts_with("<?xml") { return false }
+  bare = declaration.replace("-", "").replace("_", "")
+  ["iso88591", "latin1", "windows1252", "cp1252"].any(name => {
+    bare.contains("\"{name}\"") or bare.contains("'{name}'")
   })
 }
 
