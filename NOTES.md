@@ -4,10 +4,6 @@
 - Should an ADD_TO_SECONDARY that stands loose in a list, such as YEASTS, be ignored? It's a known field,
   so it's reported as out of place, just as ADD_AFTER_BOIL is. Its ticket asks that it work like that one,
   but also that other answers stay the same. To ignore it could leave a yeast for the secondary unmarked.
-- Should `--allow-missing` ever excuse a hop or a mash step? Its ticket says that a recipe isn't rejected
-  because "one of its records" lacks the field, but SPEC.md and rule 1 say that such a hop or step must
-  reject it, and the ticket names neither. Rule 1 is kept. So allowing AMOUNT excuses only a fermentable
-  or a yeast, and ALPHA, TIME, STEP_TEMP, STEP_TIME and INFUSE_AMOUNT are taken as FIELD but excuse nothing.
 
 ## Rules that must always hold
 1. A recipe is never printed if one of its hops or mash steps lacks a field that its type requires.
@@ -24,8 +20,8 @@
 8. Without `--batch` or `--efficiency`, scaling has no effect on any answer.
 9. A recipe that's accepted without `--allow-missing` is printed just the same with it.
 10. Without `--allow-missing`, no gap is excused, and the option has no effect on any answer.
-11. `--allow-missing` never excuses a value that's unreadable or impossible, or the lack of a BATCH_SIZE or
-    an EFFICIENCY that the recipe would be scaled from.
+11. `--allow-missing` never excuses a hop or a mash step, a value that's unreadable or impossible, or the
+    lack of a BATCH_SIZE or an EFFICIENCY that the recipe would be scaled from.
 12. No recipe is ever adjusted from an EFFICIENCY outside 10 to 100.
 13. A printed recipe that has equipment, water or a miscellaneous ingredient anywhere in it says so.
 
@@ -71,6 +67,11 @@
 - SIZE and PERCENT take a number as a file writes it, so `.5gal` and `2e1L` will do. The only space
   allowed is a single one before SIZE's unit. If either is repeated, only its last value is read.
 - Each `--allow-missing` takes one tag, with no spaces or commas. To give the same one twice is harmless.
+- A sheet doesn't say which gaps were excused.
+- A number is always in BeerXML's unit, whatever an attribute says. One that's possible but unlikely, such
+  as a STEP_TEMP of 152, is printed with no warning.
+- A direction mark is dropped from an item's name, and is printed as `�` in the title and the notes.
+- A table's rule for a STYLE passes a recipe that has none. `RECIPE,*,STYLE` asks for one.
 - A recipe whose TYPE is missing or unknown gets no complaint that its EFFICIENCY is outside 10 to 100.
   Nor does a negative EFFICIENCY, which is reported only as impossible.
 - A file's EFFICIENCY is always a percentage, so one of 0.75 is 0.75%, and is printed as such if the
