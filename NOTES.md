@@ -46,9 +46,10 @@
   or one of an item's types (a USE of Boil, say) and another type or number. MISC is exempt. With less
   than that, as in `<STEPS><STEP>` with only a temperature and a time, it's ignored.
 - A record that's out of place, such as a HOP outside HOPS, rejects its recipe, and so does an unknown
-  record inside a list, or a known field that stands directly in one and isn't blank. A MISC, a WATER
-  or an EQUIPMENT is out of place only if it holds elements and stands directly in a list such as HOPS.
+  record inside a list, or a known field that stands directly in one and isn't blank.
 - So does an AMOUNT, ALPHA, STEP_TEMP, STEP_TIME or INFUSE_AMOUNT directly in a RECIPE or a MASH.
+- A MISC, a WATER or an EQUIPMENT is out of place only if it holds elements and stands directly in a list
+  of items, such as HOPS.
 - A record outside any recipe, even an empty HOP, is reported and gives exit code 1. So does a known
   field there, unless it's blank.
 - A list of only words, as in `<HOPS>Saaz</HOPS>`, rejects the recipe. Bare text beside a list's elements
