@@ -1,10 +1,5 @@
 # Notes
 
-## Open questions
-- Should an ADD_TO_SECONDARY that stands loose in a list, such as YEASTS, be ignored? It's a known field,
-  so it's reported as out of place, just as ADD_AFTER_BOIL is. Its ticket asks that it work like that one,
-  but also that other answers stay the same. To ignore it could leave a yeast for the secondary unmarked.
-
 ## Rules that must always hold
 1. A recipe is never printed if one of its hops or mash steps lacks a field that its type requires.
 2. When my recipe is rejected, I'm told each record and each field that's missing, apart from the gaps
@@ -46,7 +41,8 @@
   or one of an item's types (a USE of Boil, say) and another type or number. MISC is exempt. With less
   than that, as in `<STEPS><STEP>` with only a temperature and a time, it's ignored.
 - A record that's out of place, such as a HOP outside HOPS, rejects its recipe, and so does an unknown
-  record inside a list, or a known field that stands directly in one and isn't blank.
+  record inside a list, or a known field, such as ADD_TO_SECONDARY, that stands directly in one and
+  isn't blank.
 - So does an AMOUNT, ALPHA, STEP_TEMP, STEP_TIME or INFUSE_AMOUNT directly in a RECIPE or a MASH.
 - A MISC, a WATER or an EQUIPMENT is out of place only if it holds elements and stands directly in a list
   of items, such as HOPS.
