@@ -9,43 +9,44 @@ fn messages(body: Str, header: Str = samples.header, target: Target = Target {})
 }
 
 fn hop_messages(tag: Str, value: Str?) -> List<Text> {
-  messages(listed("HOP", changed(samples.hop, tag, value)))
+  messages(listed("HOP", [changed(samples.hop, tag, value)]))
 }
 
 test "a complete recipe is accepted" {
-  ingredients = listed("HOP", samples.hop) + listed("FERMENTABLE", samples.grain)
-  expect messages(ingredients + listed("YEAST", samples.yeast) + mash_with(samples.step)).is_empty()
+  ingredients = listed("HOP", [samples.hop]) + listed("FERMENTABLE", [samples.grain])
+  expect messages(ingredients + listed("YEAST", [samples.yeast]) + mash_with([samples.step]))
+    .is_empty()
 }
 
 test "an infusion has to say how much water it adds" {
   step = changed(samples.step, "TYPE", each("Infusion", " INFUSION "))
-  expect messages(mash_with(changed(step, "INFUSE_AMOUNT", each(none, "", " "))))
+  expect messages(mash_with([changed(step, "INFUSE_AMOUNT", each(none, "", " "))]))
     == [`mash step 1 "Rest": INFUSE_AMOUNT is missing (required when TYPE is Infusion)`]
 }
 
 test "other steps needn't add water" {
   step = changed(samples.step, "TYPE", each("Temperature", "Decoction"))
-  expect messages(mash_with(changed(step, "INFUSE_AMOUNT", none))).is_empty()
+  expect messages(mash_with([changed(step, "INFUSE_AMOUNT", none)])).is_empty()
 }
 
 test "every step needs its type, temperature and time" {
   tag = each("VERSION", "TYPE", "STEP_TEMP", "STEP_TIME")
   step = changed(samples.step, "TYPE", each("Infusion", "Temperature", "Decoction"))
-  expect messages(mash_with(changed(step, tag, none)))
+  expect messages(mash_with([changed(step, tag, none)]))
     == ["mash step 1 \"Rest\": {tag} is missing (required of every mash step)"]
 }
 
 test "a hop needs its fields whatever its use" {
   tag = each("VERSION", "ALPHA", "AMOUNT", "USE", "TIME")
   hop = changed(samples.hop, "USE", each("Boil", "Dry Hop", "Mash", "First Wort", "Aroma"))
-  expect messages(listed("HOP", changed(hop, tag, none)))
+  expect messages(listed("HOP", [changed(hop, tag, none)]))
     == ["hop 1 \"Saaz\": {tag} is missing (required of every hop)"]
 }
 
 test "every missing field of every record is named" {
   expect hop_messages("NAME", none) == ["hop 1: NAME is missing (required of every hop)"]
-  expect messages(listed("HOP", "") + mash_with("")).size == 6 + 5
-  expect messages(listed("FERMENTABLE", "") + listed("YEAST", ""), "").size == 6 + 6 + 5
+  expect messages(listed("HOP", [""]) + mash_with([""])).size == 6 + 5
+  expect messages(listed("FERMENTABLE", [""]) + listed("YEAST", [""]), "").size == 6 + 6 + 5
 }
 
 test "a mashed recipe needs its mash and its efficiency" {
@@ -58,12 +59,12 @@ test "a mashed recipe needs its mash and its efficiency" {
 
 test "a mash whose fields are all blank is no mash, but its steps are still checked" {
   expect messages("<MASH><NAME/><MASH_STEPS/></MASH>").is_empty()
-  expect messages("<MASH>{listed("MASH_STEP", "")}</MASH>").size == 5
+  expect messages("<MASH>{listed("MASH_STEP", [""])}</MASH>").size == 5
 }
 
 test "an unknown type can't be used to get past a requirement" {
   step = changed(changed(samples.step, "TYPE", "Infuse"), "INFUSE_AMOUNT", none)
-  expect messages(mash_with(step)) == [
+  expect messages(mash_with([step])) == [
     `mash step 1 "Rest": TYPE is "Infuse", but has to be one of Infusion, Temperature, Decoction`,
   ]
 }
@@ -73,7 +74,7 @@ test "a value that can't be read is rejected, even in an optional field" {
     == [`hop 1 "Saaz": BETA is "n/a", but has to be a plain number, such as 1.5`]
   expect hop_messages("TIME", "<MIN>5</MIN>")
     == [`hop 1 "Saaz": TIME holds elements in place of a value`]
-  expect messages(listed("HOP", "{samples.hop},TIME=5"))
+  expect messages(listed("HOP", ["{samples.hop},TIME=5"]))
     == [`hop 1 "Saaz": TIME is given more than once`]
   expect messages("<HOPS>Saaz</HOPS>")
     == [`recipe 1 "Ale": HOPS is "Saaz", but has to be made of elements`]
@@ -86,21 +87,20 @@ test "a value has to be possible" {
   expect hop_messages("ALPHA", "100.001")
     == [`hop 1 "Saaz": ALPHA is "100.001", but has to be at most 100`]
   expect hop_messages("ALPHA", each("0", "-0", "100")).is_empty()
-  expect messages(mash_with(changed(samples.step, "STEP_TEMP", "-273.15"))).is_empty()
-  expect messages(mash_with(changed(samples.step, "STEP_TEMP", "-273.16"))).size == 1
+  expect messages(mash_with([changed(samples.step, "STEP_TEMP", "-273.15")])).is_empty()
+  expect messages(mash_with([changed(samples.step, "STEP_TEMP", "-273.16")])).size == 1
 }
 
 test "no acid, oil or attenuation is over 100%, but a yield may be" {
   tag = each("BETA", "HSI", "HUMULENE", "CARYOPHYLLENE", "COHUMULONE", "MYRCENE")
   expect hop_messages(tag, "101") == ["hop 1 \"Saaz\": {tag} is \"101\", but has to be at most 100"]
-  expect messages(listed("YEAST", "{samples.yeast},ATTENUATION=101"))
+  expect messages(listed("YEAST", ["{samples.yeast},ATTENUATION=101"]))
     == [`yeast 1 "Chico": ATTENUATION is "101", but has to be at most 100`]
-  expect messages(listed("FERMENTABLE", changed(samples.grain, "YIELD", "101"))).is_empty()
+  expect messages(listed("FERMENTABLE", [changed(samples.grain, "YIELD", "101")])).is_empty()
 }
 
 test "a hop outside HOPS is rejected" {
-  expect messages("<HOP>{samples.fields(samples.hop)}</HOP>")
-    == ["<HOP> doesn't belong inside <RECIPE>"]
+  expect messages(samples.record("HOP", samples.hop)) == ["<HOP> doesn't belong inside <RECIPE>"]
 }
 
 test "a hop's notes aren't checked" {
@@ -109,7 +109,7 @@ test "a hop's notes aren't checked" {
 
 test "a batch size of zero is listed with the recipe's other problems" {
   header = changed(samples.header, "BATCH_SIZE", each("0", "-0", "0.00", "0e5"))
-  hops = listed("HOP", changed(samples.hop, "TIME", none))
+  hops = listed("HOP", [changed(samples.hop, "TIME", none)])
   expect messages(hops, header, Target { batch: BatchSize.read("20L") }) == [
     `recipe 1 "Ale": BATCH_SIZE is zero, so the recipe can't be scaled from it`,
     `hop 1 "Saaz": TIME is missing (required of every hop)`,
@@ -125,7 +125,7 @@ test "a batch size that's missing or unreadable is reported only as that" {
 
 fn scaled_messages(header: Str) -> List<Text> {
   target = Target { batch: BatchSize.read("20L"), efficiency: Efficiency.read("70") }
-  messages(mash_with(samples.step), header, target)
+  messages(mash_with([samples.step]), header, target)
 }
 
 test "both zeros of a mashed recipe are named" {
@@ -157,5 +157,5 @@ test "an efficiency adds no problem if it's missing, unreadable or not a mashed 
     ),
     changed("{samples.header},EFFICIENCY={each(0, 720)}", "TYPE", each(none, "Extract", "Other")),
   )
-  expect scaled_messages(header) == messages(mash_with(samples.step), header)
+  expect scaled_messages(header) == messages(mash_with([samples.step]), header)
 }

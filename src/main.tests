@@ -1,7 +1,7 @@
 // These tests run the real main on a simulated machine.
 import tasks
 import server/scenarios { CommandResult, run_command, start_command }
-import ./samples { changed, listed, mash_with, recipe_xml }
+import ./samples { changed, file_of, listed, mash_with, recipe_xml, record }
 import ./traded
 
 const pale_ale: [u8] = embed "../examples/pale-ale.xml"
@@ -111,8 +111,8 @@ test "nothing is checked if a table can't be used" with scenarios {
 }
 
 test "each recipe in a file is judged by itself" with scenarios {
-  good = recipe_xml(listed("HOP", samples.hop))
-  bad = recipe_xml(mash_with(changed(samples.step, "STEP_TIME", none)))
+  good = recipe_xml(listed("HOP", [samples.hop]))
+  bad = recipe_xml(mash_with([changed(samples.step, "STEP_TIME", none)]))
   with_tool(() => {
     sheet = run_command("-", input: good).stdout
     expect run_command("-", input: "<RECIPES>{good}{bad}{good}</RECIPES>") == CommandResult {
@@ -127,11 +127,11 @@ test "each recipe in a file is judged by itself" with scenarios {
 
 test "a record outside any recipe is reported, and the recipe is still printed" with scenarios {
   (tag, stray) = each(
-    ("HOP", "<HOP>{samples.fields(samples.hop)}</HOP>"),
+    ("HOP", record("HOP", samples.hop)),
     ("HOP", "<hop>Saaz</hop>"),
     ("MASH_STEP", "<MASH_STEP/>"),
-    ("HOPS", listed("HOP", samples.hop)),
-    ("MASH", mash_with(samples.step)),
+    ("HOPS", listed("HOP", [samples.hop])),
+    ("MASH", mash_with([samples.step])),
     ("BATCH_SIZE", "<BATCH_SIZE>20</BATCH_SIZE>"),
   )
   good = recipe_xml("")
@@ -157,7 +157,7 @@ test "a file that isn't a recipe is rejected" with scenarios {
 }
 
 test "a message can't control the terminal" with scenarios {
-  input = recipe_xml(listed("HOP", "NAME=a&#27;[2J&#10;b"))
+  input = recipe_xml(listed("HOP", ["NAME=a&#27;[2J&#10;b"]))
   with_tool(() => {
     stderr = run_command("-", input: input).stderr
     expect not stderr.contains("\u{1b}") and stderr.lines().all(line => line.starts_with("-:1: "))
@@ -523,7 +523,10 @@ test "an amount that's allowed to be missing is a dash" with scenarios {
 }
 
 test "several fields can be allowed, and a gap has no column or line of its own" with scenarios {
-  grains = ["NAME=Pale,TYPE=Grain,AMOUNT=4,COLOR=3", "NAME=Crystal,TYPE=Grain,AMOUNT=0.25,COLOR= "]
+  grains: List<Text> = [
+    "NAME=Pale,VERSION=1,TYPE=Grain,AMOUNT=4,COLOR=3",
+    "NAME=Crystal,VERSION=1,TYPE=Grain,AMOUNT=0.25,COLOR= ",
+  ]
   input =
     traded.all_grain("NAME=Mild,EFFICIENCY=75", grains).replace("<GRAIN_TEMP>20</GRAIN_TEMP>", "")
   options = ["yield", "Color", "GRAIN_TEMP", "boil_size"].map(field => "--allow-missing {field}")
@@ -603,7 +606,7 @@ test "an allowed field still has to be readable and possible" with scenarios {
 }
 
 test "the user's table applies to an allowed field" with scenarios {
-  liquid = traded.extract("Liquid", yeasts: ["NAME=London ale,TYPE=Ale,FORM=Liquid"])
+  liquid = traded.extract("Liquid", yeasts: ["NAME=London ale,VERSION=1,TYPE=Ale,FORM=Liquid"])
   input = "<RECIPES>{liquid}{traded.extract("Packet", yeasts: [traded.packet])}</RECIPES>"
   rejected = rejection([
     `-:1: yeast 1 "London ale": AMOUNT is missing (required when FORM is Liquid)`,
@@ -764,7 +767,7 @@ fn efficiency_complaints(label: Str) -> Text {
 }
 
 test "--efficiency rejects a recipe whose own is mistyped" with scenarios {
-  input = traded.file_of([
+  input = file_of([
     traded.single_malt("NAME=Typo,EFFICIENCY=720"),
     traded.single_malt("NAME=Fraction,EFFICIENCY=0.72"),
   ])
@@ -822,7 +825,7 @@ fn dry_extract_sheet(name: Str, efficiency: Str = "75.0%") -> Text {
 }
 
 test "--efficiency adjusts from exactly 10 and 100, and from nothing beyond them" with scenarios {
-  input = traded.file_of([
+  input = file_of([
     traded.single_malt("NAME=Just under,EFFICIENCY=9.99"),
     traded.single_malt("NAME=Ten,EFFICIENCY=10"),
     traded.single_malt("NAME=Hundred,EFFICIENCY=100"),
@@ -875,10 +878,10 @@ test "--batch alone takes a recipe with a mistyped efficiency" with scenarios {
 const moss = "NAME=Irish moss,VERSION=1,TYPE=Fining,USE=Boil,TIME=15,AMOUNT=0.01"
 
 test "equipment, water and other ingredients are named wherever they stand" with scenarios {
-  misc = "<MISC>{samples.fields(moss)}</MISC>"
-  water = "<WATER>{samples.fields("NAME=Burton,VERSION=1,AMOUNT=20,CALCIUM=295")}</WATER>"
-  equipment = listed("EQUIPMENT", "NAME=Kettle,VERSION=1")
-  input = traded.file_of([
+  misc = record("MISC", moss)
+  water = record("WATER", "NAME=Burton,VERSION=1,AMOUNT=20,CALCIUM=295")
+  equipment = listed("EQUIPMENT", ["NAME=Kettle,VERSION=1"])
+  input = file_of([
     traded.dry_extract("NAME=Loose moss,EFFICIENCY=75", misc),
     traded.dry_extract(
       "NAME=All three,EFFICIENCY=75",
@@ -903,7 +906,7 @@ test "equipment, water and other ingredients are named wherever they stand" with
 }
 
 test "a MISC directly in HOPS rejects its recipe" with scenarios {
-  input = traded.extract("Kit").replace("<HOPS>", "<HOPS><MISC>{samples.fields(moss)}</MISC>")
+  input = traded.extract("Kit").replace("<HOPS>", "<HOPS>{record("MISC", moss)}")
   with_tool(() => {
     expect run_command("-", input: input) == rejection([
       "-:1: <MISC> doesn't belong inside <HOPS>",
@@ -913,7 +916,7 @@ test "a MISC directly in HOPS rejects its recipe" with scenarios {
 }
 
 test "a yeast's row says whether it's for the secondary, if any yeast does" with scenarios {
-  input = traded.file_of([
+  input = file_of([
     traded.with_yeasts("Old ale", [
       "NAME=London Ale,ADD_TO_SECONDARY=FALSE",
       "NAME=Brettanomyces,ADD_TO_SECONDARY=true",

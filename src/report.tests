@@ -141,7 +141,7 @@ test "other records, and a program's own additions, aren't taken for items" {
     ("FERMENTATION_STEP", "NAME=Primary,VERSION=1,TYPE=Primary,STEP_TEMP=18,STEP_TIME=14"),
     ("AWARD", "NAME=Gold,TYPE=Ale"),
   )
-  expect on_file(recipe_xml(samples.listed(tag, list)), [], :metric).complaints == []
+  expect on_file(recipe_xml(samples.listed(tag, [list])), [], :metric).complaints == []
 }
 
 // How many bytes are printed about a file.
@@ -153,7 +153,7 @@ fn printed_size(file: Str) -> Int {
 test "one long name isn't paid for again by every hop" {
   long = "X".repeat(10_000)
   hops = [samples.changed(samples.hop, "NAME", long)] + List.filled(100, Text(samples.hop))
-  file = recipe_xml("<HOPS>{hops.map(hop => "<HOP>{fields(hop)}</HOP>").join("")}</HOPS>")
+  file = recipe_xml(samples.listed("HOP", hops))
   expect printed_size(file) < file.size
 }
 

@@ -25,16 +25,25 @@ pub const step = "NAME=Rest,VERSION=1,TYPE=Infusion,STEP_TEMP=67,STEP_TIME=60,IN
 pub const grain = "NAME=Pils,VERSION=1,TYPE=Grain,AMOUNT=4,YIELD=80,COLOR=2"
 pub const yeast = "NAME=Chico,VERSION=1,TYPE=Ale,FORM=Dry,AMOUNT=0.0115"
 
-// Returns a list that has one record, such as <HOPS><HOP>…</HOP></HOPS>.
-pub fn listed(tag: Str, list: Str) -> Text { "<{tag}S><{tag}>{fields(list)}</{tag}></{tag}S>" }
+// `inner` is XML that follows the fields.
+pub fn record(tag: Str, list: Str, inner: Str = "") -> Text {
+  "<{tag}>{fields(list)}{inner}</{tag}>"
+}
 
-pub fn mash_with(step_fields: Str) -> Text {
-  "<MASH>{fields("NAME=Single,VERSION=1,GRAIN_TEMP=20")}{listed("MASH_STEP", step_fields)}</MASH>"
+// Returns a record for each list of fields, as in <HOPS><HOP>…</HOP><HOP>…</HOP></HOPS>.
+pub fn listed(tag: Str, lists: [Text]) -> Text {
+  "<{tag}S>{lists.map(list => record(tag, list)).join("")}</{tag}S>"
+}
+
+pub fn mash_with(steps: [Text]) -> Text {
+  record("MASH", "NAME=Single,VERSION=1,GRAIN_TEMP=20", listed("MASH_STEP", steps))
 }
 
 pub fn recipe_xml(body: Str, header_fields: Str = header) -> Text {
-  "<RECIPE>{fields(header_fields)}{body}</RECIPE>"
+  record("RECIPE", header_fields, body)
 }
+
+pub fn file_of(recipes: [Text]) -> Text { "<RECIPES>{recipes.join("")}</RECIPES>" }
 
 pub fn recipe(body: Str, header_fields: Str = header) -> Recipe {
   records.read_document(xml.parse(recipe_xml(body, header_fields))).recipes[0]

@@ -25,8 +25,8 @@ test "a sheet has only what the recipe gives" {
 }
 
 test "a missing value is a dash, and a stored zero is a zero" {
-  hops = [samples.hop, changed(samples.hop, "BETA", "0")].map(hop => "<HOP>{fields(hop)}</HOP>")
-  expect sheet("<HOPS>{hops.join("")}</HOPS>").lines().last_items(3) == [
+  hops = listed("HOP", [samples.hop, changed(samples.hop, "BETA", "0")])
+  expect sheet(hops).lines().last_items(3) == [
     "  Name  Amount  Use     Time  Alpha  Beta",
     "  Saaz  50.0 g  Boil  60 min   3.5%     -",
     "  Saaz  50.0 g  Boil  60 min   3.5%  0.0%",
@@ -35,20 +35,20 @@ test "a missing value is a dash, and a stored zero is a zero" {
 
 test "yeast is a volume unless it says that it's a weight" {
   by_volume = changed(samples.yeast, "AMOUNT_IS_WEIGHT", each(none, "FALSE"))
-  expect last_row(listed("YEAST", by_volume), :us) == "Chico 0.39 fl oz Ale Dry"
+  expect last_row(listed("YEAST", [by_volume]), :us) == "Chico 0.39 fl oz Ale Dry"
   by_weight = changed(samples.yeast, "AMOUNT_IS_WEIGHT", each("TRUE", "true"))
-  expect last_row(listed("YEAST", by_weight), :us) == "Chico 0.41 oz Ale Dry"
+  expect last_row(listed("YEAST", [by_weight]), :us) == "Chico 0.41 oz Ale Dry"
 }
 
 test "dry hops are timed in days, and liquid extract's color is in SRM" {
   hop = changed(changed(samples.hop, "USE", "dry hop"), "TIME", "10080")
-  expect last_row(listed("HOP", hop), :us) == "Saaz 1.76 oz Dry Hop 7 d 3.5%"
+  expect last_row(listed("HOP", [hop]), :us) == "Saaz 1.76 oz Dry Hop 7 d 3.5%"
   extract = changed(samples.grain, "TYPE", "Extract")
-  expect last_row(listed("FERMENTABLE", extract), :us) == "Pils 8.82 lb Extract 80.0% 2.0 SRM"
+  expect last_row(listed("FERMENTABLE", [extract]), :us) == "Pils 8.82 lb Extract 80.0% 2.0 SRM"
 }
 
 test "a mash step in each system" {
-  step = mash_with("{samples.step},RAMP_TIME=2.5,END_TEMP=65")
+  step = mash_with(["{samples.step},RAMP_TIME=2.5,END_TEMP=65"])
   expect last_row(step, :metric) == "Rest Infusion 67.0 °C 60 min 12.00 L 2.5 min 65.0 °C"
   expect last_row(step, :us) == "Rest Infusion 152.6 °F 60 min 12.68 qt 2.5 min 149.0 °F"
 }
@@ -97,15 +97,15 @@ test "any one field of a part that's left out gets that part named" {
 
 test "a file's text can't control the terminal" {
   evil = "a&#27;[2J&#x202e;b"
-  body = listed("HOP", changed(samples.hop, "NAME", evil)) + "<NOTES>{evil}</NOTES>"
+  body = listed("HOP", [changed(samples.hop, "NAME", evil)]) + "<NOTES>{evil}</NOTES>"
   text = sheet(body, header: changed(samples.header, "NAME", evil))
   expect text.chars.all(c => c == '\n' or not c.is_unsafe_to_print())
 }
 
 test "a table with a very long cell isn't lined up, but loses nothing" {
   long = "x".repeat(201)
-  hops = [changed(samples.hop, "NAME", long), samples.hop].map(hop => "<HOP>{fields(hop)}</HOP>")
-  expect sheet("<HOPS>{hops.join("")}</HOPS>").lines().last_items(3) == [
+  hops = listed("HOP", [changed(samples.hop, "NAME", long), samples.hop])
+  expect sheet(hops).lines().last_items(3) == [
     "  Name  Amount  Use  Time  Alpha",
     "  {long}  50.0 g  Boil  60 min  3.5%",
     "  Saaz  50.0 g  Boil  60 min  3.5%",

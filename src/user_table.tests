@@ -30,22 +30,22 @@ test "each row is a requirement, whatever its case and spacing" {
 
 test "a row applies to its type, and to no other" {
   rows = "HOP,Dry Hop,FORM\nHOP,USE=Aroma,BETA\nHOP,type = aroma,HSI\nHOP,Leaf,ORIGIN"
-  expect missing_tags(rows, listed("HOP", samples.hop)).is_empty()
-  expect missing_tags(rows, listed("HOP", changed(samples.hop, "USE", "Dry Hop"))) == ["FORM"]
-  expect missing_tags(rows, listed("HOP", changed(samples.hop, "USE", "Aroma"))) == ["BETA"]
-  expect missing_tags(rows, listed("HOP", "{samples.hop},TYPE=Aroma,FORM=Leaf"))
+  expect missing_tags(rows, listed("HOP", [samples.hop])).is_empty()
+  expect missing_tags(rows, listed("HOP", [changed(samples.hop, "USE", "Dry Hop")])) == ["FORM"]
+  expect missing_tags(rows, listed("HOP", [changed(samples.hop, "USE", "Aroma")])) == ["BETA"]
+  expect missing_tags(rows, listed("HOP", ["{samples.hop},TYPE=Aroma,FORM=Leaf"]))
     == ["HSI", "ORIGIN"]
 }
 
 test "a row can ask for a field that BeerXML doesn't have" {
   rows = "MASH_STEP,Infusion,INFUSE_TEMP"
-  expect missing_tags(rows, mash_with(samples.step)) == ["INFUSE_TEMP"]
-  expect missing_tags(rows, mash_with("{samples.step},INFUSE_TEMP=74 C")).is_empty()
+  expect missing_tags(rows, mash_with([samples.step])) == ["INFUSE_TEMP"]
+  expect missing_tags(rows, mash_with(["{samples.step},INFUSE_TEMP=74 C"])).is_empty()
 }
 
 test "the standard's fields are still required, and are named once" {
   rows = each("", "MASH_STEP,*,INFUSE_AMOUNT\nMASH_STEP,Infusion,INFUSE_AMOUNT")
-  expect missing_tags(rows, mash_with(changed(samples.step, "INFUSE_AMOUNT", none)))
+  expect missing_tags(rows, mash_with([changed(samples.step, "INFUSE_AMOUNT", none)]))
     == ["INFUSE_AMOUNT"]
 }
 
