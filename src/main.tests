@@ -1,8 +1,8 @@
 // These tests run the real main on a simulated machine.
 import tasks
 import server/scenarios { CommandResult, run_command, start_command }
-import ./samples { changed, file_of, listed, mash_with, recipe_xml, record }
-import ./traded
+import ./sample_recipes { all_grain, extract, london_ale }
+import ./samples { changed, file_of, listed, mash_with, recipe_xml, record, varied }
 
 const pale_ale: [u8] = embed "../examples/pale-ale.xml"
 const pale_ale_in_us_units: [u8] = embed "../test/pale-ale.us.txt"
@@ -234,13 +234,13 @@ test "--batch scales every amount, and nothing else" with scenarios {
 
     """
   with_tool(() => {
-    expect run_command("--batch 10L -", input: traded.bitter()) == CommandResult { stdout }
+    expect run_command("--batch 10L -", input: sample_recipes.bitter()) == CommandResult { stdout }
   })
 }
 
 test "--batch rejects a recipe whose size is zero, and scales the others" with scenarios {
-  empty = traded.quick().replace("<BATCH_SIZE>10", "<BATCH_SIZE>0.0")
-  input = "<RECIPES>{empty}{traded.mild()}</RECIPES>"
+  empty = sample_recipes.quick().replace("<BATCH_SIZE>10", "<BATCH_SIZE>0.0")
+  input = "<RECIPES>{empty}{sample_recipes.mild()}</RECIPES>"
   rejected = rejection([
     `-:1: recipe 1 "Quick": BATCH_SIZE is zero, so the recipe can't be scaled from it`,
     `-:1: recipe 1 "Quick" is rejected: 1 problem`,
@@ -286,7 +286,10 @@ test "--batch rejects a recipe whose size is zero, and scales the others" with s
 
 test "a wrong SIZE exits with 2, before any recipe is checked" with scenarios {
   with_tool(() => {
-    run = run_command("--batch {each("20", "0L", "-5gal")} -", input: each(traded.quick(), "malt"))
+    run = run_command(
+      "--batch {each("20", "0L", "-5gal")} -",
+      input: each(sample_recipes.quick(), "malt"),
+    )
     expect run.exit_code == 2 and run.stdout == ""
     expect run.stderr.starts_with("beercheck: --batch") and not run.stderr.contains("-:1:")
   })
@@ -331,7 +334,8 @@ test "--efficiency adjusts what's mashed, and the mash's water" with scenarios {
 
     """
   with_tool(() => {
-    expect run_command("--efficiency 60 -", input: traded.bitter()) == CommandResult { stdout }
+    expect run_command("--efficiency 60 -", input: sample_recipes.bitter())
+      == CommandResult { stdout }
   })
 }
 
@@ -376,14 +380,14 @@ test "both options work together, and with the units" with scenarios {
 
     """
   with_tool(() => {
-    scenarios.write_file("bitter.xml", traded.bitter())
+    scenarios.write_file("bitter.xml", sample_recipes.bitter())
     expect run_command("--units us --batch '5 Gal' --efficiency 62.5% bitter.xml")
       == CommandResult { stdout }
   })
 }
 
 test "each recipe has its own factors, and an Extract one has no grain factor" with scenarios {
-  input = "<RECIPES>{traded.mild()}{traded.kit()}{traded.quick()}</RECIPES>"
+  input = "<RECIPES>{sample_recipes.mild()}{sample_recipes.kit()}{sample_recipes.quick()}</RECIPES>"
   stdout = """
     Mild
     ====
@@ -456,7 +460,7 @@ test "each recipe has its own factors, and an Extract one has no grain factor" w
 }
 
 test "--efficiency rejects a mashed recipe whose own is zero" with scenarios {
-  input = traded.mild().replace("<EFFICIENCY>70", "<EFFICIENCY>0")
+  input = sample_recipes.mild().replace("<EFFICIENCY>70", "<EFFICIENCY>0")
   with_tool(() => {
     expect run_command("--efficiency 70 -", input: input) == rejection([
       `-:1: recipe 1 "Mild": EFFICIENCY is outside 10 to 100, so the recipe can't be scaled from it`,
@@ -470,7 +474,7 @@ test "a wrong PERCENT exits with 2, before any recipe is checked" with scenarios
   with_tool(() => {
     run = run_command(
       "--efficiency {each("0.65", "101", "-65%")} -",
-      input: each(traded.quick(), "malt"),
+      input: each(sample_recipes.quick(), "malt"),
     )
     expect run.exit_code == 2 and run.stdout == ""
     expect run.stderr.starts_with("beercheck: --efficiency") and not run.stderr.contains("-:1:")
@@ -481,6 +485,12 @@ test "the help has both scaling options" with scenarios {
   with_tool(() => {
     expect run_command("--help").stdout.contains(each("--batch SIZE", "--efficiency PERCENT"))
   })
+}
+
+const packet = "NAME=Bottling,VERSION=1,TYPE=Ale,FORM=Dry"  // This yeast has no AMOUNT.
+
+fn bottled_bitter() -> Text {
+  all_grain("NAME=Bitter", more: listed("YEAST", [london_ale, packet]))
 }
 
 test "an amount that's allowed to be missing is a dash" with scenarios {
@@ -494,12 +504,12 @@ test "an amount that's allowed to be missing is a dash" with scenarios {
     Efficiency  75.0%
 
     Fermentables
-      Name    Amount  Type   Yield   Color
-      Pale  4.000 kg  Grain  80.0%  3.0 °L
+      Name         Amount  Type   Yield   Color
+      Pale malt  4.000 kg  Grain  80.0%  3.0 °L
 
     Hops
       Name    Amount  Use     Time  Alpha
-      Fuggle  30.0 g  Boil  60 min   5.0%
+      Fuggle  30.0 g  Boil  60 min   4.5%
 
     Yeast
       Name          Amount  Type  Form
@@ -516,19 +526,14 @@ test "an amount that's allowed to be missing is a dash" with scenarios {
 
     """
   with_tool(() => {
-    expect run_command("--allow-missing AMOUNT -", input: traded.bottled_bitter())
+    expect run_command("--allow-missing AMOUNT -", input: bottled_bitter())
       == CommandResult { stdout }
-    expect run_command("-", input: traded.bottled_bitter()).exit_code == 1
+    expect run_command("-", input: bottled_bitter()).exit_code == 1
   })
 }
 
 test "several fields can be allowed, and a gap has no column or line of its own" with scenarios {
-  grains: List<Text> = [
-    "NAME=Pale,VERSION=1,TYPE=Grain,AMOUNT=4,COLOR=3",
-    "NAME=Crystal,VERSION=1,TYPE=Grain,AMOUNT=0.25,COLOR= ",
-  ]
-  input =
-    traded.all_grain("NAME=Mild,EFFICIENCY=75", grains).replace("<GRAIN_TEMP>20</GRAIN_TEMP>", "")
+  input = sample_recipes.mild_with_gaps()
   options = ["yield", "Color", "GRAIN_TEMP", "boil_size"].map(field => "--allow-missing {field}")
   stdout = """
     Mild
@@ -545,7 +550,7 @@ test "several fields can be allowed, and a gap has no column or line of its own"
 
     Hops
       Name     Amount  Use     Time  Alpha
-      Fuggle  1.06 oz  Boil  60 min   5.0%
+      Fuggle  1.06 oz  Boil  60 min   4.5%
 
     Yeast
       Name            Amount  Type  Form
@@ -565,8 +570,10 @@ test "several fields can be allowed, and a gap has no column or line of its own"
 }
 
 test "an allowed gap isn't among a rejected recipe's problems" with scenarios {
-  input =
-    "<RECIPES>{traded.extract("No color", "")}{traded.extract("No yield", "COLOR=4")}</RECIPES>"
+  input = file_of([
+    extract("NAME=No color", malt: "no YIELD,no COLOR"),
+    extract("NAME=No yield", malt: "no YIELD"),
+  ])
   rejected = rejection([
     `-:1: fermentable 1 "Light DME": COLOR is missing (required of every fermentable)`,
     `-:1: recipe 1 "No color" is rejected: 1 problem`,
@@ -581,11 +588,11 @@ test "an allowed gap isn't among a rejected recipe's problems" with scenarios {
 
     Fermentables
       Name         Amount  Type          Color
-      Light DME  3.000 kg  Dry Extract  4.0 °L
+      Light DME  3.000 kg  Dry Extract  3.0 °L
 
     Hops
       Name    Amount  Use     Time  Alpha
-      Fuggle  30.0 g  Boil  60 min   5.0%
+      Fuggle  30.0 g  Boil  60 min   4.5%
 
     """
   with_tool(() => {
@@ -596,7 +603,7 @@ test "an allowed gap isn't among a rejected recipe's problems" with scenarios {
 
 test "an allowed field still has to be readable and possible" with scenarios {
   (value, expected) = each(("n/a", "a plain number, such as 1.5"), ("-1", "at least 0"))
-  input = traded.extract("Unreadable", "YIELD={value},COLOR=4")
+  input = extract("NAME=Unreadable", malt: "YIELD={value}")
   with_tool(() => {
     expect run_command("--allow-missing YIELD -", input: input) == rejection([
       "-:1: fermentable 1 \"Light DME\": YIELD is \"{value}\", but has to be {expected}",
@@ -606,8 +613,10 @@ test "an allowed field still has to be readable and possible" with scenarios {
 }
 
 test "the user's table applies to an allowed field" with scenarios {
-  liquid = traded.extract("Liquid", yeasts: ["NAME=London ale,VERSION=1,TYPE=Ale,FORM=Liquid"])
-  input = "<RECIPES>{liquid}{traded.extract("Packet", yeasts: [traded.packet])}</RECIPES>"
+  input = file_of([
+    extract("NAME=Liquid", more: listed("YEAST", [varied(london_ale, "no AMOUNT")])),
+    extract("NAME=Packet", more: listed("YEAST", [packet])),
+  ])
   rejected = rejection([
     `-:1: yeast 1 "London ale": AMOUNT is missing (required when FORM is Liquid)`,
     `-:1: recipe 1 "Liquid" is rejected: 1 problem`,
@@ -622,11 +631,11 @@ test "the user's table applies to an allowed field" with scenarios {
 
     Fermentables
       Name         Amount  Type         Yield   Color
-      Light DME  3.000 kg  Dry Extract  95.0%  4.0 °L
+      Light DME  3.000 kg  Dry Extract  80.0%  3.0 °L
 
     Hops
       Name    Amount  Use     Time  Alpha
-      Fuggle  30.0 g  Boil  60 min   5.0%
+      Fuggle  30.0 g  Boil  60 min   4.5%
 
     Yeast
       Name      Type  Form
@@ -641,8 +650,7 @@ test "the user's table applies to an allowed field" with scenarios {
 }
 
 test "--batch still needs a BATCH_SIZE, and leaves a gap as it is" with scenarios {
-  unsized = traded.extract("No size").replace("<BATCH_SIZE>20</BATCH_SIZE>", "")
-  input = "<RECIPES>{unsized}{traded.bottled_bitter()}</RECIPES>"
+  input = file_of([extract("NAME=No size,no BATCH_SIZE"), bottled_bitter()])
   options = "--allow-missing BATCH_SIZE --allow-missing AMOUNT"
   rejected = rejection([
     `-:1: recipe 1 "No size": BATCH_SIZE is missing (required of every recipe)`,
@@ -660,12 +668,12 @@ test "--batch still needs a BATCH_SIZE, and leaves a gap as it is" with scenario
     Efficiency    75.0%
 
     Fermentables
-      Name    Amount  Type   Yield   Color
-      Pale  2.000 kg  Grain  80.0%  3.0 °L
+      Name         Amount  Type   Yield   Color
+      Pale malt  2.000 kg  Grain  80.0%  3.0 °L
 
     Hops
       Name    Amount  Use     Time  Alpha
-      Fuggle  15.0 g  Boil  60 min   5.0%
+      Fuggle  15.0 g  Boil  60 min   4.5%
 
     Yeast
       Name         Amount  Type  Form
@@ -689,8 +697,7 @@ test "--batch still needs a BATCH_SIZE, and leaves a gap as it is" with scenario
 }
 
 test "--efficiency still needs a mashed recipe's EFFICIENCY" with scenarios {
-  mashed = traded.all_grain("NAME=Mashed,BOIL_SIZE=25", [traded.pale])
-  input = "<RECIPES>{mashed}{traded.extract("Kit")}</RECIPES>"
+  input = file_of([all_grain("NAME=Mashed,no EFFICIENCY"), extract("NAME=Kit")])
   option = "--allow-missing EFFICIENCY"
   rejected = rejection([
     `-:1: recipe 1 "Mashed": EFFICIENCY is missing (required when TYPE is All Grain)`,
@@ -706,11 +713,11 @@ test "--efficiency still needs a mashed recipe's EFFICIENCY" with scenarios {
 
     Fermentables
       Name         Amount  Type         Yield   Color
-      Light DME  3.000 kg  Dry Extract  95.0%  4.0 °L
+      Light DME  3.000 kg  Dry Extract  80.0%  3.0 °L
 
     Hops
       Name    Amount  Use     Time  Alpha
-      Fuggle  30.0 g  Boil  60 min   5.0%
+      Fuggle  30.0 g  Boil  60 min   4.5%
 
     """
   with_tool(() => {
@@ -723,13 +730,13 @@ test "--efficiency still needs a mashed recipe's EFFICIENCY" with scenarios {
 test "no allowance lets an incomplete hop or mash step through" with scenarios {
   (tag, value) = each(
     ("AMOUNT", "0.03"),
-    ("ALPHA", "5"),
+    ("ALPHA", "4.5"),
     ("TIME", "60"),
     ("STEP_TEMP", "66"),
     ("STEP_TIME", "60"),
     ("INFUSE_AMOUNT", "12"),
   )
-  complete = traded.all_grain("NAME=Bitter,BOIL_SIZE=25,EFFICIENCY=75", [traded.pale])
+  complete = all_grain("NAME=Bitter")
   input = complete.replace("<{tag}>{value}</{tag}>", "")
   with_tool(() => {
     run = run_command("--allow-missing {tag} -", input: input)
@@ -745,7 +752,7 @@ test "a wrong FIELD exits with 2, before any recipe is checked" with scenarios {
   with_tool(() => {
     run = run_command(
       "--allow-missing {field} --allow-missing COLOR -",
-      input: each(traded.extract("Kit"), "malt"),
+      input: each(extract("NAME=Kit"), "malt"),
     )
     expect run.exit_code == 2 and run.stdout == ""
     expect run.stderr.starts_with("beercheck: --allow-missing") and not run.stderr.contains("-:1:")
@@ -767,10 +774,8 @@ fn efficiency_complaints(label: Str) -> Text {
 }
 
 test "--efficiency rejects a recipe whose own is mistyped" with scenarios {
-  input = file_of([
-    traded.single_malt("NAME=Typo,EFFICIENCY=720"),
-    traded.single_malt("NAME=Fraction,EFFICIENCY=0.72"),
-  ])
+  input =
+    file_of([all_grain("NAME=Typo,EFFICIENCY=720"), all_grain("NAME=Fraction,EFFICIENCY=0.72")])
   stderr = efficiency_complaints(`recipe 1 "Typo"`) + efficiency_complaints(`recipe 2 "Fraction"`)
   with_tool(() => {
     expect run_command("--efficiency 65 -", input: input) == CommandResult { exit_code: 1, stderr }
@@ -826,11 +831,11 @@ fn dry_extract_sheet(name: Str, efficiency: Str = "75.0%") -> Text {
 
 test "--efficiency adjusts from exactly 10 and 100, and from nothing beyond them" with scenarios {
   input = file_of([
-    traded.single_malt("NAME=Just under,EFFICIENCY=9.99"),
-    traded.single_malt("NAME=Ten,EFFICIENCY=10"),
-    traded.single_malt("NAME=Hundred,EFFICIENCY=100"),
-    traded.single_malt("NAME=Just over,EFFICIENCY=100.01"),
-    traded.dry_extract("NAME=Kit,EFFICIENCY=720"),
+    all_grain("NAME=Just under,EFFICIENCY=9.99"),
+    all_grain("NAME=Ten,EFFICIENCY=10"),
+    all_grain("NAME=Hundred,EFFICIENCY=100"),
+    all_grain("NAME=Just over,EFFICIENCY=100.01"),
+    extract("NAME=Kit,EFFICIENCY=720"),
   ])
   summary: List<Str> = [
     "Type           All Grain",
@@ -870,7 +875,7 @@ test "--batch alone takes a recipe with a mistyped efficiency" with scenarios {
   ]
   stdout = single_malt_sheet("Fraction", summary, "2.000 kg", "15.0 g", "6.00 L")
   with_tool(() => {
-    expect run_command("--batch 10L -", input: traded.single_malt("NAME=Fraction,EFFICIENCY=0.72"))
+    expect run_command("--batch 10L -", input: all_grain("NAME=Fraction,EFFICIENCY=0.72"))
       == CommandResult { stdout }
   })
 }
@@ -882,13 +887,13 @@ test "equipment, water and other ingredients are named wherever they stand" with
   water = record("WATER", "NAME=Burton,VERSION=1,AMOUNT=20,CALCIUM=295")
   equipment = listed("EQUIPMENT", ["NAME=Kettle,VERSION=1"])
   input = file_of([
-    traded.dry_extract("NAME=Loose moss,EFFICIENCY=75", misc),
-    traded.dry_extract(
+    extract("NAME=Loose moss,EFFICIENCY=75", more: misc),
+    extract(
       "NAME=All three,EFFICIENCY=75",
-      "<MISCELLANEOUS>{misc}{misc}</MISCELLANEOUS>{water}{equipment}",
+      more: "<MISCELLANEOUS>{misc}{misc}</MISCELLANEOUS>{water}{equipment}",
     ),
-    traded.dry_extract("NAME=Moss in a hop,EFFICIENCY=75").replace("</HOP>", "{misc}</HOP>"),
-    traded.dry_extract("NAME=Blanks,EFFICIENCY=75", "<MISC/><WATER><NAME> </NAME></WATER>"),
+    extract("NAME=Moss in a hop,EFFICIENCY=75").replace("</HOP>", "{misc}</HOP>"),
+    extract("NAME=Blanks,EFFICIENCY=75", more: "<MISC/><WATER><NAME> </NAME></WATER>"),
   ])
   start = "In the file, but not checked or shown:"
   stdout = [
@@ -906,7 +911,7 @@ test "equipment, water and other ingredients are named wherever they stand" with
 }
 
 test "a MISC directly in HOPS rejects its recipe" with scenarios {
-  input = traded.extract("Kit").replace("<HOPS>", "<HOPS>{record("MISC", moss)}")
+  input = extract("NAME=Kit").replace("<HOPS>", "<HOPS>{record("MISC", moss)}")
   with_tool(() => {
     expect run_command("-", input: input) == rejection([
       "-:1: <MISC> doesn't belong inside <HOPS>",
@@ -915,14 +920,20 @@ test "a MISC directly in HOPS rejects its recipe" with scenarios {
   })
 }
 
+// Each of `yeasts` has the name, and any other fields.
+fn with_yeasts(name: Str, yeasts: [Str]) -> Text {
+  lists = yeasts.map(details => varied(london_ale, "AMOUNT=0.1,ATTENUATION=75,{details}"))
+  extract("NAME={name},EFFICIENCY=75", more: listed("YEAST", lists))
+}
+
 test "a yeast's row says whether it's for the secondary, if any yeast does" with scenarios {
   input = file_of([
-    traded.with_yeasts("Old ale", [
+    with_yeasts("Old ale", [
       "NAME=London Ale,ADD_TO_SECONDARY=FALSE",
       "NAME=Brettanomyces,ADD_TO_SECONDARY=true",
       "NAME=House",
     ]),
-    traded.with_yeasts("Mild", ["NAME=London Ale,ADD_TO_SECONDARY= "]),
+    with_yeasts("Mild", ["NAME=London Ale,ADD_TO_SECONDARY= "]),
   ])
   stdout = """
     {dry_extract_sheet("Old ale")}
@@ -944,7 +955,7 @@ test "a yeast's row says whether it's for the secondary, if any yeast does" with
 }
 
 test "an ADD_TO_SECONDARY that isn't TRUE or FALSE rejects its recipe" with scenarios {
-  input = traded.with_yeasts("Old ale", ["NAME=Brettanomyces,ADD_TO_SECONDARY=later"])
+  input = with_yeasts("Old ale", ["NAME=Brettanomyces,ADD_TO_SECONDARY=later"])
   with_tool(() => {
     expect run_command("-", input: input) == rejection([
       `-:1: yeast 1 "Brettanomyces": ADD_TO_SECONDARY is "later", but has to be one of TRUE, FALSE`,
@@ -954,6 +965,12 @@ test "an ADD_TO_SECONDARY that isn't TRUE or FALSE rejects its recipe" with scen
 }
 
 test "a brewery's recipe has a scale factor that's fine enough to use" with scenarios {
+  input = all_grain(
+    "NAME=Brewery,BATCH_SIZE=1174,BOIL_SIZE=1300",
+    malt: "AMOUNT=230",
+    hop: "AMOUNT=1.8",
+    step: "INFUSE_AMOUNT=620",
+  )
   summary: List<Str> = [
     "Type          All Grain",
     "Batch size    4.00 L",
@@ -965,7 +982,7 @@ test "a brewery's recipe has a scale factor that's fine enough to use" with scen
   ]
   stdout = single_malt_sheet("Brewery", summary, "0.784 kg", "6.1 g", "2.11 L")
   with_tool(() => {
-    expect run_command("--batch 4L -", input: traded.brewery()) == CommandResult { stdout }
+    expect run_command("--batch 4L -", input: input) == CommandResult { stdout }
   })
 }
 
@@ -977,6 +994,11 @@ test "a scale factor has six places just when it's below a tenth" with scenarios
     ("A tie", "512", "77", "0.77", "512.00", "0.007813", "0.602"),
     ("The last tie", "8000000", "1200000", "12000", "8000000.00", "0.000001", "0.600"),
     ("A lake", "10000000", "1500000", "15000", "10000000.00", "<0.000001", "0.600"),
+  )
+  input = extract(
+    "NAME={name},BATCH_SIZE={liters},BOIL_SIZE={liters},EFFICIENCY=75",
+    malt: "AMOUNT={malt}",
+    hop: "AMOUNT={hops}",
   )
   stdout = """
     {name}
@@ -999,8 +1021,7 @@ test "a scale factor has six places just when it's below a tenth" with scenarios
 
     """
   with_tool(() => {
-    expect run_command("--batch 4L -", input: traded.full_boil(name, liters, malt, hops))
-      == CommandResult { stdout }
+    expect run_command("--batch 4L -", input: input) == CommandResult { stdout }
   })
 }
 

@@ -1,4 +1,5 @@
-// Small recipes for the tests to vary.
+// Sample records for the tests to vary, and the builders that turn them into XML. A record is
+// written as a list of fields, such as "NAME=Saaz,TIME=60". sample_recipes.tests has whole recipes.
 import ./records { Recipe }
 import ./xml
 
@@ -17,6 +18,17 @@ pub fn fields(list: Str) -> Text {
 pub fn changed(list: Str, tag: Str, value: Str?) -> Text {
   others = list.split(',').filter(field => field.cut('=').0 != tag).join(",")
   if value is some(text) { "{others},{tag}={text}" } else { others }
+}
+
+// Makes several changes, written as in "ALPHA=5,FORM=Leaf,no TIME".
+pub fn varied(list: Str, changes: Str) -> Text {
+  var so_far = Text(list)
+  for change in changes.split(',').filter(change => not change.is_empty()) {
+    (tag, value) = change.trim_prefix("no ").cut('=')
+    so_far = changed(so_far, tag, value)
+  }
+
+  so_far
 }
 
 pub const header = "NAME=Ale,VERSION=1,TYPE=Extract,BATCH_SIZE=20,BOIL_SIZE=25,BOIL_TIME=60"
