@@ -1,7 +1,7 @@
 // These tests run the real main on a simulated machine.
 import tasks
 import server/scenarios { CommandResult, run_command, start_command }
-import ./sample_recipes { all_grain, extract, london_ale }
+import ./sample_recipes { all_grain, all_grain_sheet, extract, extract_sheet, london_ale }
 import ./samples { changed, file_of, listed, mash_with, recipe_xml, record, varied }
 
 const pale_ale: [u8] = embed "../examples/pale-ale.xml"
@@ -115,7 +115,7 @@ test "each recipe in a file is judged by itself" with scenarios {
   bad = recipe_xml(mash_with([changed(samples.step, "STEP_TIME", none)]))
   with_tool(() => {
     sheet = run_command("-", input: good).stdout
-    expect run_command("-", input: "<RECIPES>{good}{bad}{good}</RECIPES>") == CommandResult {
+    expect run_command("-", input: file_of([good, bad, good])) == CommandResult {
       ..rejection([
         `-:1: mash step 1 "Rest": STEP_TIME is missing (required of every mash step)`,
         `-:1: recipe 2 "Ale" is rejected: 1 problem`,
@@ -240,7 +240,7 @@ test "--batch scales every amount, and nothing else" with scenarios {
 
 test "--batch rejects a recipe whose size is zero, and scales the others" with scenarios {
   empty = sample_recipes.quick().replace("<BATCH_SIZE>10", "<BATCH_SIZE>0.0")
-  input = "<RECIPES>{empty}{sample_recipes.mild()}</RECIPES>"
+  input = file_of([empty, sample_recipes.mild()])
   rejected = rejection([
     `-:1: recipe 1 "Quick": BATCH_SIZE is zero, so the recipe can't be scaled from it`,
     `-:1: recipe 1 "Quick" is rejected: 1 problem`,
@@ -387,7 +387,7 @@ test "both options work together, and with the units" with scenarios {
 }
 
 test "each recipe has its own factors, and an Extract one has no grain factor" with scenarios {
-  input = "<RECIPES>{sample_recipes.mild()}{sample_recipes.kit()}{sample_recipes.quick()}</RECIPES>"
+  input = file_of([sample_recipes.mild(), sample_recipes.kit(), sample_recipes.quick()])
   stdout = """
     Mild
     ====
@@ -494,37 +494,12 @@ fn bottled_bitter() -> Text {
 }
 
 test "an amount that's allowed to be missing is a dash" with scenarios {
-  stdout = """
-    Bitter
-    ======
-    Type        All Grain
-    Batch size  20.00 L
-    Boil size   25.00 L
-    Boil time   60 min
-    Efficiency  75.0%
-
-    Fermentables
-      Name         Amount  Type   Yield   Color
-      Pale malt  4.000 kg  Grain  80.0%  3.0 °L
-
-    Hops
-      Name    Amount  Use     Time  Alpha
-      Fuggle  30.0 g  Boil  60 min   4.5%
-
-    Yeast
-      Name          Amount  Type  Form
-      London ale  125.0 mL  Ale   Liquid
-      Bottling           -  Ale   Dry
-
-    Mash
-      Profile            Single
-      Grain temperature  20.0 °C
-
-    Mash steps
-      Name  Type      Temperature    Time  Add water
-      Rest  Infusion      66.0 °C  60 min    12.00 L
-
-    """
+  yeast_table: List<Text> = [
+    "Name          Amount  Type  Form",
+    "London ale  125.0 mL  Ale   Liquid",
+    "Bottling           -  Ale   Dry",
+  ]
+  stdout = all_grain_sheet("Bitter", yeast_table: yeast_table)
   with_tool(() => {
     expect run_command("--allow-missing AMOUNT -", input: bottled_bitter())
       == CommandResult { stdout }
@@ -621,27 +596,7 @@ test "the user's table applies to an allowed field" with scenarios {
     `-:1: yeast 1 "London ale": AMOUNT is missing (required when FORM is Liquid)`,
     `-:1: recipe 1 "Liquid" is rejected: 1 problem`,
   ])
-  stdout = """
-    Packet
-    ======
-    Type        Extract
-    Batch size  20.00 L
-    Boil size   25.00 L
-    Boil time   60 min
-
-    Fermentables
-      Name         Amount  Type         Yield   Color
-      Light DME  3.000 kg  Dry Extract  80.0%  3.0 °L
-
-    Hops
-      Name    Amount  Use     Time  Alpha
-      Fuggle  30.0 g  Boil  60 min   4.5%
-
-    Yeast
-      Name      Type  Form
-      Bottling  Ale   Dry
-
-    """
+  stdout = extract_sheet("Packet", yeast_table: ["Name      Type  Form", "Bottling  Ale   Dry"])
   with_tool(() => {
     scenarios.write_file("club.csv", "record,type,field\nYEAST,Liquid,AMOUNT\n")
     expect run_command("--allow-missing AMOUNT --require club.csv -", input: input)
@@ -656,39 +611,20 @@ test "--batch still needs a BATCH_SIZE, and leaves a gap as it is" with scenario
     `-:1: recipe 1 "No size": BATCH_SIZE is missing (required of every recipe)`,
     `-:1: recipe 1 "No size" is rejected: 1 problem`,
   ])
-  stdout = """
-    Bitter
-    ======
-    Type          All Grain
-    Batch size    10.00 L
-    Scaled from   20.00 L
-    Scale factor  0.500
-    Boil size     12.50 L
-    Boil time     60 min
-    Efficiency    75.0%
-
-    Fermentables
-      Name         Amount  Type   Yield   Color
-      Pale malt  2.000 kg  Grain  80.0%  3.0 °L
-
-    Hops
-      Name    Amount  Use     Time  Alpha
-      Fuggle  15.0 g  Boil  60 min   4.5%
-
-    Yeast
-      Name         Amount  Type  Form
-      London ale  62.5 mL  Ale   Liquid
-      Bottling          -  Ale   Dry
-
-    Mash
-      Profile            Single
-      Grain temperature  20.0 °C
-
-    Mash steps
-      Name  Type      Temperature    Time  Add water
-      Rest  Infusion      66.0 °C  60 min     6.00 L
-
-    """
+  summary: List<Text> = [
+    "Type          All Grain",
+    "Batch size    10.00 L",
+    "Scaled from   20.00 L",
+    "Scale factor  0.500",
+    "Boil size     12.50 L",
+    "Boil time     60 min",
+    "Efficiency    75.0%",
+  ]
+  stdout = all_grain_sheet("Bitter", summary, "2.000 kg", "15.0 g", "6.00 L", [
+    "Name         Amount  Type  Form",
+    "London ale  62.5 mL  Ale   Liquid",
+    "Bottling          -  Ale   Dry",
+  ])
   with_tool(() => {
     expect run_command("{options} --batch 10L -", input: input)
       == CommandResult { ..rejected, stdout }
@@ -703,23 +639,7 @@ test "--efficiency still needs a mashed recipe's EFFICIENCY" with scenarios {
     `-:1: recipe 1 "Mashed": EFFICIENCY is missing (required when TYPE is All Grain)`,
     `-:1: recipe 1 "Mashed" is rejected: 1 problem`,
   ])
-  stdout = """
-    Kit
-    ===
-    Type        Extract
-    Batch size  20.00 L
-    Boil size   25.00 L
-    Boil time   60 min
-
-    Fermentables
-      Name         Amount  Type         Yield   Color
-      Light DME  3.000 kg  Dry Extract  80.0%  3.0 °L
-
-    Hops
-      Name    Amount  Use     Time  Alpha
-      Fuggle  30.0 g  Boil  60 min   4.5%
-
-    """
+  stdout = extract_sheet("Kit")
   with_tool(() => {
     expect run_command("{option} --efficiency 60 -", input: input)
       == CommandResult { ..rejected, stdout }
@@ -765,68 +685,17 @@ test "the help has --allow-missing" with scenarios {
   })
 }
 
-fn efficiency_complaints(label: Str) -> Text {
-  """
-    -:1: {label}: EFFICIENCY is outside 10 to 100, so the recipe can't be scaled from it
-    -:1: {label} is rejected: 1 problem
-
-    """
-}
-
 test "--efficiency rejects a recipe whose own is mistyped" with scenarios {
   input =
     file_of([all_grain("NAME=Typo,EFFICIENCY=720"), all_grain("NAME=Fraction,EFFICIENCY=0.72")])
-  stderr = efficiency_complaints(`recipe 1 "Typo"`) + efficiency_complaints(`recipe 2 "Fraction"`)
   with_tool(() => {
-    expect run_command("--efficiency 65 -", input: input) == CommandResult { exit_code: 1, stderr }
+    expect run_command("--efficiency 65 -", input: input) == rejection([
+      `-:1: recipe 1 "Typo": EFFICIENCY is outside 10 to 100, so the recipe can't be scaled from it`,
+      `-:1: recipe 1 "Typo" is rejected: 1 problem`,
+      `-:1: recipe 2 "Fraction": EFFICIENCY is outside 10 to 100, so the recipe can't be scaled from it`,
+      `-:1: recipe 2 "Fraction" is rejected: 1 problem`,
+    ])
   })
-}
-
-// `summary` has the lines under the title.
-fn single_malt_sheet(name: Str, summary: [Str], malt: Str, hops: Str, water: Str) -> Text {
-  """
-    {name}
-    {"=".repeat(name.size)}
-    {summary.join("\n")}
-
-    Fermentables
-      Name         Amount  Type   Yield   Color
-      Pale malt  {malt}  Grain  80.0%  3.0 °L
-
-    Hops
-      Name    Amount  Use     Time  Alpha
-      Fuggle  {hops.pad_start(6)}  Boil  60 min   4.5%
-
-    Mash
-      Profile            Single
-      Grain temperature  20.0 °C
-
-    Mash steps
-      Name  Type      Temperature    Time  Add water
-      Rest  Infusion      66.0 °C  60 min  {water.pad_start(9)}
-
-    """
-}
-
-fn dry_extract_sheet(name: Str, efficiency: Str = "75.0%") -> Text {
-  """
-    {name}
-    {"=".repeat(name.size)}
-    Type        Extract
-    Batch size  20.00 L
-    Boil size   25.00 L
-    Boil time   60 min
-    Efficiency  {efficiency}
-
-    Fermentables
-      Name         Amount  Type         Yield   Color
-      Light DME  3.000 kg  Dry Extract  80.0%  3.0 °L
-
-    Hops
-      Name    Amount  Use     Time  Alpha
-      Fuggle  30.0 g  Boil  60 min   4.5%
-
-    """
 }
 
 test "--efficiency adjusts from exactly 10 and 100, and from nothing beyond them" with scenarios {
@@ -837,7 +706,7 @@ test "--efficiency adjusts from exactly 10 and 100, and from nothing beyond them
     all_grain("NAME=Just over,EFFICIENCY=100.01"),
     extract("NAME=Kit,EFFICIENCY=720"),
   ])
-  summary: List<Str> = [
+  summary: List<Text> = [
     "Type           All Grain",
     "Batch size     20.00 L",
     "Boil size      25.00 L",
@@ -845,26 +714,29 @@ test "--efficiency adjusts from exactly 10 and 100, and from nothing beyond them
     "Efficiency     50.0%",
   ]
   stdout = [
-    single_malt_sheet("Ten", summary + ["Adjusted from  10.0%"], "0.800 kg", "30.0 g", "2.40 L"),
-    single_malt_sheet(
+    all_grain_sheet("Ten", summary + ["Adjusted from  10.0%"], "0.800 kg", "30.0 g", "2.40 L"),
+    all_grain_sheet(
       "Hundred",
       summary + ["Adjusted from  100.0%"],
       "8.000 kg",
       "30.0 g",
       "24.00 L",
     ),
-    dry_extract_sheet("Kit", "720.0%"),
+    extract_sheet("Kit", sample_recipes.extract_summary + ["Efficiency  720.0%"]),
   ].join("\n")
-  stderr =
-    efficiency_complaints(`recipe 1 "Just under"`) + efficiency_complaints(`recipe 4 "Just over"`)
+  rejected = rejection([
+    `-:1: recipe 1 "Just under": EFFICIENCY is outside 10 to 100, so the recipe can't be scaled from it`,
+    `-:1: recipe 1 "Just under" is rejected: 1 problem`,
+    `-:1: recipe 4 "Just over": EFFICIENCY is outside 10 to 100, so the recipe can't be scaled from it`,
+    `-:1: recipe 4 "Just over" is rejected: 1 problem`,
+  ])
   with_tool(() => {
-    expect run_command("--efficiency 50 -", input: input)
-      == CommandResult { exit_code: 1, stdout, stderr }
+    expect run_command("--efficiency 50 -", input: input) == CommandResult { ..rejected, stdout }
   })
 }
 
 test "--batch alone takes a recipe with a mistyped efficiency" with scenarios {
-  summary: List<Str> = [
+  summary: List<Text> = [
     "Type          All Grain",
     "Batch size    10.00 L",
     "Scaled from   20.00 L",
@@ -873,7 +745,7 @@ test "--batch alone takes a recipe with a mistyped efficiency" with scenarios {
     "Boil time     60 min",
     "Efficiency    0.7%",
   ]
-  stdout = single_malt_sheet("Fraction", summary, "2.000 kg", "15.0 g", "6.00 L")
+  stdout = all_grain_sheet("Fraction", summary, "2.000 kg", "15.0 g", "6.00 L")
   with_tool(() => {
     expect run_command("--batch 10L -", input: all_grain("NAME=Fraction,EFFICIENCY=0.72"))
       == CommandResult { stdout }
@@ -887,23 +759,23 @@ test "equipment, water and other ingredients are named wherever they stand" with
   water = record("WATER", "NAME=Burton,VERSION=1,AMOUNT=20,CALCIUM=295")
   equipment = listed("EQUIPMENT", ["NAME=Kettle,VERSION=1"])
   input = file_of([
-    extract("NAME=Loose moss,EFFICIENCY=75", more: misc),
+    extract("NAME=Loose moss", more: misc),
     extract(
-      "NAME=All three,EFFICIENCY=75",
+      "NAME=All three",
       more: "<MISCELLANEOUS>{misc}{misc}</MISCELLANEOUS>{water}{equipment}",
     ),
-    extract("NAME=Moss in a hop,EFFICIENCY=75").replace("</HOP>", "{misc}</HOP>"),
-    extract("NAME=Blanks,EFFICIENCY=75", more: "<MISC/><WATER><NAME> </NAME></WATER>"),
+    extract("NAME=Moss in a hop").replace("</HOP>", "{misc}</HOP>"),
+    extract("NAME=Blanks", more: "<MISC/><WATER><NAME> </NAME></WATER>"),
   ])
   start = "In the file, but not checked or shown:"
   stdout = [
-    dry_extract_sheet("Loose moss"),
+    extract_sheet("Loose moss"),
     "{start} miscellaneous ingredients.\n",
-    dry_extract_sheet("All three"),
+    extract_sheet("All three"),
     "{start} equipment, water profiles, miscellaneous ingredients.\n",
-    dry_extract_sheet("Moss in a hop"),
+    extract_sheet("Moss in a hop"),
     "{start} miscellaneous ingredients.\n",
-    dry_extract_sheet("Blanks"),
+    extract_sheet("Blanks"),
   ].join("\n")
   with_tool(() => {
     expect run_command("-", input: input) == CommandResult { stdout }
@@ -923,7 +795,7 @@ test "a MISC directly in HOPS rejects its recipe" with scenarios {
 // Each of `yeasts` has the name, and any other fields.
 fn with_yeasts(name: Str, yeasts: [Str]) -> Text {
   lists = yeasts.map(details => varied(london_ale, "AMOUNT=0.1,ATTENUATION=75,{details}"))
-  extract("NAME={name},EFFICIENCY=75", more: listed("YEAST", lists))
+  extract("NAME={name}", more: listed("YEAST", lists))
 }
 
 test "a yeast's row says whether it's for the secondary, if any yeast does" with scenarios {
@@ -936,14 +808,14 @@ test "a yeast's row says whether it's for the secondary, if any yeast does" with
     with_yeasts("Mild", ["NAME=London Ale,ADD_TO_SECONDARY= "]),
   ])
   stdout = """
-    {dry_extract_sheet("Old ale")}
+    {extract_sheet("Old ale")}
     Yeast
       Name             Amount  Type  Form    Attenuation  Secondary
       London Ale     100.0 mL  Ale   Liquid        75.0%  FALSE
       Brettanomyces  100.0 mL  Ale   Liquid        75.0%  TRUE
       House          100.0 mL  Ale   Liquid        75.0%  -
 
-    {dry_extract_sheet("Mild")}
+    {extract_sheet("Mild")}
     Yeast
       Name          Amount  Type  Form    Attenuation
       London Ale  100.0 mL  Ale   Liquid        75.0%
@@ -971,7 +843,7 @@ test "a brewery's recipe has a scale factor that's fine enough to use" with scen
     hop: "AMOUNT=1.8",
     step: "INFUSE_AMOUNT=620",
   )
-  summary: List<Str> = [
+  summary: List<Text> = [
     "Type          All Grain",
     "Batch size    4.00 L",
     "Scaled from   1174.00 L",
@@ -980,7 +852,7 @@ test "a brewery's recipe has a scale factor that's fine enough to use" with scen
     "Boil time     60 min",
     "Efficiency    75.0%",
   ]
-  stdout = single_malt_sheet("Brewery", summary, "0.784 kg", "6.1 g", "2.11 L")
+  stdout = all_grain_sheet("Brewery", summary, "0.784 kg", "6.1 g", "2.11 L")
   with_tool(() => {
     expect run_command("--batch 4L -", input: input) == CommandResult { stdout }
   })
@@ -1000,26 +872,16 @@ test "a scale factor has six places just when it's below a tenth" with scenarios
     malt: "AMOUNT={malt}",
     hop: "AMOUNT={hops}",
   )
-  stdout = """
-    {name}
-    {"=".repeat(name.size)}
-    Type          Extract
-    Batch size    4.00 L
-    Scaled from   {original} L
-    Scale factor  {factor}
-    Boil size     4.00 L
-    Boil time     60 min
-    Efficiency    75.0%
-
-    Fermentables
-      Name         Amount  Type         Yield   Color
-      Light DME  {scaled_malt} kg  Dry Extract  80.0%  3.0 °L
-
-    Hops
-      Name    Amount  Use     Time  Alpha
-      Fuggle   6.0 g  Boil  60 min   4.5%
-
-    """
+  summary: List<Text> = [
+    "Type          Extract",
+    "Batch size    4.00 L",
+    "Scaled from   {original} L",
+    "Scale factor  {factor}",
+    "Boil size     4.00 L",
+    "Boil time     60 min",
+    "Efficiency    75.0%",
+  ]
+  stdout = extract_sheet(name, summary, "{scaled_malt} kg", "6.0 g")
   with_tool(() => {
     expect run_command("--batch 4L -", input: input) == CommandResult { stdout }
   })

@@ -1,4 +1,5 @@
-// Whole recipes for the tests that run the command. For a new test, vary `extract` or `all_grain`.
+// Whole recipes for the tests that run the command. For a new test, vary `extract` or `all_grain`,
+// and expect `extract_sheet` or `all_grain_sheet`.
 import ./samples { listed, mash_with, recipe_xml, record, varied }
 
 const light_dme = "NAME=Light DME,VERSION=1,TYPE=Dry Extract,AMOUNT=3,YIELD=80,COLOR=3"
@@ -33,6 +34,83 @@ pub fn all_grain(
     more,
   ]
   recipe_xml(parts.join(""), varied(samples.header, "TYPE=All Grain,EFFICIENCY=75,{header}"))
+}
+
+pub const extract_summary: List<Text> = [
+  "Type        Extract",
+  "Batch size  20.00 L",
+  "Boil size   25.00 L",
+  "Boil time   60 min",
+]
+
+pub const all_grain_summary: List<Text> = [
+  "Type        All Grain",
+  "Batch size  20.00 L",
+  "Boil size   25.00 L",
+  "Boil time   60 min",
+  "Efficiency  75.0%",
+]
+
+// The sheet for an `extract` recipe. A test passes just the parts that it expects to differ.
+pub fn extract_sheet(
+  name: Str,
+  summary: [Text] = extract_summary,
+  malt: Str = "3.000 kg",
+  hop: Str = "30.0 g",
+  yeast_table: [Text] = [],
+) -> Text {
+  """
+    {name}
+    {"=".repeat(name.size)}
+    {summary.join("\n")}
+
+    Fermentables
+      Name         Amount  Type         Yield   Color
+      Light DME  {malt}  Dry Extract  80.0%  3.0 °L
+
+    {hops_and_yeast(hop, yeast_table)}
+
+    """
+}
+
+// The same, for an `all_grain` recipe.
+pub fn all_grain_sheet(
+  name: Str,
+  summary: [Text] = all_grain_summary,
+  malt: Str = "4.000 kg",
+  hop: Str = "30.0 g",
+  water: Str = "12.00 L",
+  yeast_table: [Text] = [],
+) -> Text {
+  """
+    {name}
+    {"=".repeat(name.size)}
+    {summary.join("\n")}
+
+    Fermentables
+      Name         Amount  Type   Yield   Color
+      Pale malt  {malt}  Grain  80.0%  3.0 °L
+
+    {hops_and_yeast(hop, yeast_table)}
+
+    Mash
+      Profile            Single
+      Grain temperature  20.0 °C
+
+    Mash steps
+      Name  Type      Temperature    Time  Add water
+      Rest  Infusion      66.0 °C  60 min  {water.pad_start(9)}
+
+    """
+}
+
+fn hops_and_yeast(hop: Str, yeast_table: [Text]) -> Text {
+  hops = """
+    Hops
+      Name    Amount  Use     Time  Alpha
+      Fuggle  {hop.pad_start(6)}  Boil  60 min   4.5%
+    """
+  if yeast_table.is_empty() { hops } else { "{hops}\n\nYeast\n  {yeast_table.join("\n  ")}" }
 }
 
 // The rest are fixed recipes, for what one malt and one hop can't show.
