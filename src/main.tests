@@ -174,6 +174,28 @@ test "a check that can't start exits with 2" with scenarios {
   })
 }
 
+test "a wrong SIZE, PERCENT or FIELD exits with 2, before any recipe is checked" with scenarios {
+  (option, wrong_values) = each(
+    ("--batch", "20 0L -5gal"),
+    ("--efficiency", "0.65 101 -65%"),
+    ("--allow-missing", "YEILD NAME VERSION OG TYPE MASH RAMP_TIME AMOUNT,YIELD ''"),
+  )
+  rest = each("-", "--allow-missing COLOR -")  // A good option after it doesn't hide the mistake.
+  input = each(extract("NAME=Kit"), "malt")
+  with_tool(() => {
+    for value in wrong_values.words() {
+      run = run_command("{option} {value} {rest}", input: input)
+      expect run.exit_code == 2 and run.stdout == ""
+      expect run.stderr.starts_with("beercheck: {option}") and not run.stderr.contains("-:1:")
+    }
+  })
+}
+
+test "the help has both scaling options, and --allow-missing" with scenarios {
+  option = each("--batch SIZE", "--efficiency PERCENT", "--allow-missing FIELD")
+  with_tool(() => { expect run_command("--help").stdout.contains(option) })
+}
+
 test "a reader that goes away ends the tool with 141" with scenarios {
   with_tool(() => {
     process = start_command("ale.xml")
@@ -281,17 +303,6 @@ test "--batch rejects a recipe whose size is zero, and scales the others" with s
   with_tool(() => {
     expect run_command("--batch 10gal -", input: input) == CommandResult { ..rejected, stdout }
     expect run_command("-", input: input).exit_code == 0
-  })
-}
-
-test "a wrong SIZE exits with 2, before any recipe is checked" with scenarios {
-  with_tool(() => {
-    run = run_command(
-      "--batch {each("20", "0L", "-5gal")} -",
-      input: each(sample_recipes.quick(), "malt"),
-    )
-    expect run.exit_code == 2 and run.stdout == ""
-    expect run.stderr.starts_with("beercheck: --batch") and not run.stderr.contains("-:1:")
   })
 }
 
@@ -467,23 +478,6 @@ test "--efficiency rejects a mashed recipe whose own is zero" with scenarios {
       `-:1: recipe 1 "Mild" is rejected: 1 problem`,
     ])
     expect run_command(each("-", "--batch 20L -"), input: input).exit_code == 0
-  })
-}
-
-test "a wrong PERCENT exits with 2, before any recipe is checked" with scenarios {
-  with_tool(() => {
-    run = run_command(
-      "--efficiency {each("0.65", "101", "-65%")} -",
-      input: each(sample_recipes.quick(), "malt"),
-    )
-    expect run.exit_code == 2 and run.stdout == ""
-    expect run.stderr.starts_with("beercheck: --efficiency") and not run.stderr.contains("-:1:")
-  })
-}
-
-test "the help has both scaling options" with scenarios {
-  with_tool(() => {
-    expect run_command("--help").stdout.contains(each("--batch SIZE", "--efficiency PERCENT"))
   })
 }
 
@@ -664,24 +658,6 @@ test "no allowance lets an incomplete hop or mash step through" with scenarios {
     expect run == run_command("-", input: input)
     expect run_command("--allow-missing {tag} -", input: complete)
       == run_command("-", input: complete)
-  })
-}
-
-test "a wrong FIELD exits with 2, before any recipe is checked" with scenarios {
-  field = each("YEILD", "NAME", "VERSION", "OG", "TYPE", "MASH", "RAMP_TIME", "AMOUNT,YIELD", "''")
-  with_tool(() => {
-    run = run_command(
-      "--allow-missing {field} --allow-missing COLOR -",
-      input: each(extract("NAME=Kit"), "malt"),
-    )
-    expect run.exit_code == 2 and run.stdout == ""
-    expect run.stderr.starts_with("beercheck: --allow-missing") and not run.stderr.contains("-:1:")
-  })
-}
-
-test "the help has --allow-missing" with scenarios {
-  with_tool(() => {
-    expect run_command("--help").stdout.contains("--allow-missing FIELD")
   })
 }
 
