@@ -7,6 +7,7 @@ const pale_malt = "NAME=Pale malt,VERSION=1,TYPE=Grain,AMOUNT=4,YIELD=80,COLOR=3
 const fuggle = "NAME=Fuggle,VERSION=1,ALPHA=4.5,AMOUNT=0.03,USE=Boil,TIME=60"
 const infusion = "NAME=Rest,VERSION=1,TYPE=Infusion,STEP_TEMP=66,STEP_TIME=60,INFUSE_AMOUNT=12"
 pub const london_ale = "NAME=London ale,VERSION=1,TYPE=Ale,FORM=Liquid,AMOUNT=0.125"
+pub const moss = "NAME=Irish moss,VERSION=1,TYPE=Fining,USE=Boil,TIME=15,AMOUNT=0.01"
 
 // A complete Extract recipe for 20 liters, with one malt, one hop and no EFFICIENCY. `header`,
 // `malt` and `hop` are changes to those records, as `varied` takes them. `more` is further XML.
@@ -114,6 +115,10 @@ fn hops_and_yeast(hop: Str, yeast_table: [Text]) -> Text {
 }
 
 // The rest are fixed recipes, for what one malt and one hop can't show.
+
+// This is README.md's example, which has every kind of record.
+pub const pale_ale: [u8] = embed "../examples/pale-ale.xml"
+pub const pale_ale_in_us_units: [u8] = embed "../test/pale-ale.us.txt"
 
 // Only some of this one's fermentables are mashed, and only one of its steps adds water.
 pub fn bitter() -> Text {
