@@ -70,6 +70,14 @@ test "a file that isn't a recipe is rejected" with scenarios {
   })
 }
 
+test "nothing is printed from a file that's cut short, not even a whole recipe" with scenarios {
+  input = "<RECIPES>{extract("NAME=Whole")}<RECIPE><NAME>Cut short</NAME>"
+  with_tool(() => {
+    expect run_command("-", input: input)
+      == rejection(["-:1: this isn't valid XML: <RECIPE> on line 1 is never closed"])
+  })
+}
+
 test "a file is read as Latin-1 however it spells that" with scenarios {
   encoding = each("ISO-8859-1", "ISO_8859-1", "latin-1", "ISO8859_1", "Cp1252")
   stdout = pale_ale_in_us_units.utf8_lossy().replace("Towpath Pale", "Towpath Péle")

@@ -113,6 +113,16 @@ test "no allowance lets an incomplete hop or mash step through" with scenarios {
   })
 }
 
+test "a hop without an AMOUNT is named, though AMOUNT is allowed" with scenarios {
+  input = all_grain("NAME=Pilsner", hop: "NAME=Saaz,FORM=Leaf,no AMOUNT")
+  with_tool(() => {
+    expect run_command("--allow-missing AMOUNT -", input: input) == rejection([
+      `-:1: hop 1 "Saaz": AMOUNT is missing (required of every hop)`,
+      `-:1: recipe 1 "Pilsner" is rejected: 1 problem`,
+    ])
+  })
+}
+
 test "an allowed field still has to be readable and possible" with scenarios {
   (value, expected) = each(("n/a", "a plain number, such as 1.5"), ("-1", "at least 0"))
   input = extract("NAME=Unreadable", malt: "YIELD={value}")

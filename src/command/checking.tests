@@ -1,7 +1,7 @@
 // Runs the command on recipes with a missing field, a bad value or something out of place.
 import server/scenarios { CommandResult, run_command }
 import /src/main { rejection, with_tool }
-import /src/sample_recipes { extract, london_ale, moss, pale_ale }
+import /src/sample_recipes { all_grain, all_grain_sheet, extract, london_ale, moss, pale_ale }
 import /src/samples { changed, file_of, listed, mash_with, recipe_xml, record, varied }
 
 // The pale ale, with each line blanked that has one of these texts.
@@ -37,6 +37,30 @@ test "each recipe in a file is judged by itself" with scenarios {
       ]),
       stdout: "{sheet}\n{sheet}",
     }
+  })
+}
+
+test "an infusion's water may be zero but not blank, and a decoction needs none" with scenarios {
+  input = file_of([
+    all_grain("NAME=Blank", step: "TYPE=infusion,INFUSE_AMOUNT= "),
+    all_grain("NAME=Decocted", step: "TYPE=Decoction,no INFUSE_AMOUNT"),
+    all_grain("NAME=No water added", step: "INFUSE_AMOUNT=0"),
+  ])
+  rejected = rejection([
+    `-:1: mash step 1 "Rest": INFUSE_AMOUNT is missing (required when TYPE is Infusion)`,
+    `-:1: recipe 1 "Blank" is rejected: 1 problem`,
+  ])
+  (decocted_before_steps, _) = all_grain_sheet("Decocted").cut_text("\nMash steps")
+  stdout = """
+    {decocted_before_steps}
+    Mash steps
+      Name  Type       Temperature    Time
+      Rest  Decoction      66.0 °C  60 min
+
+    {all_grain_sheet("No water added", water: "0.00 L")}
+    """
+  with_tool(() => {
+    expect run_command("-", input: input) == CommandResult { ..rejected, stdout }
   })
 }
 
@@ -86,6 +110,16 @@ test "mash steps are rejected if their tags and their list's are misspelled" wit
       "-:71: <MASHSTEP> looks like a mash step, but isn't a <MASH_STEP>",
       "-:79: <MASHSTEP> looks like a mash step, but isn't a <MASH_STEP>",
       `-:3: recipe 1 "Towpath Pale Ale" is rejected: 2 problems`,
+    ])
+  })
+}
+
+test "an ADD_TO_SECONDARY that stands loose in YEASTS rejects its recipe" with scenarios {
+  yeasts = "<YEASTS>{record("YEAST", london_ale)}<ADD_TO_SECONDARY>TRUE</ADD_TO_SECONDARY></YEASTS>"
+  with_tool(() => {
+    expect run_command("-", input: all_grain("NAME=Pilsner", more: yeasts)) == rejection([
+      "-:1: <ADD_TO_SECONDARY> doesn't belong inside <YEASTS>",
+      `-:1: recipe 1 "Pilsner" is rejected: 1 problem`,
     ])
   })
 }

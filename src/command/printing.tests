@@ -2,7 +2,7 @@
 import server/scenarios { CommandResult, run_command }
 import /src/main { with_tool }
 import /src/sample_recipes {
-  extract, extract_sheet, london_ale, moss, pale_ale, pale_ale_in_us_units,
+  all_grain, extract, extract_sheet, london_ale, moss, pale_ale, pale_ale_in_us_units,
 }
 import /src/samples { file_of, listed, record, varied }
 
@@ -18,6 +18,61 @@ test "a valid recipe is printed in the units asked for" with scenarios {
       == CommandResult { stdout: pale_ale_in_us_units.utf8_lossy() }
     expect run_command("ale.xml").stdout.contains("Maris Otter  4.082 kg")
     expect run_command("ale.xml") == run_command("-u metric -", input: pale_ale.utf8_lossy())
+  })
+}
+
+test "a lone RECIPE is printed with its style, its notes and what's left out" with scenarios {
+  more = [
+    listed("YEAST", [varied(london_ale, "NAME=Bohemian,TYPE=Lager")]),
+    record("STYLE", "NAME=Czech Lager,VERSION=1"),
+    "<NOTES>Chill &amp; wait.\n\nLager   for six weeks.</NOTES>",
+  ]
+  input = all_grain(
+    "NAME=Pilsner,PRIMARY_TEMP=10,CARBONATION=2.4",
+    malt: "NAME=Pils,COLOR=2",
+    hop: "NAME=Saaz,ALPHA=3.5,AMOUNT=0.06",
+    more: more.join(""),
+  )
+  stdout = """
+    Pilsner
+    =======
+    Style       Czech Lager
+    Type        All Grain
+    Batch size  5.28 gal
+    Boil size   6.60 gal
+    Boil time   60 min
+    Efficiency  75.0%
+
+    Fermentables
+      Name   Amount  Type   Yield   Color
+      Pils  8.82 lb  Grain  80.0%  2.0 °L
+
+    Hops
+      Name   Amount  Use     Time  Alpha
+      Saaz  2.12 oz  Boil  60 min   3.5%
+
+    Yeast
+      Name          Amount  Type   Form
+      Bohemian  4.23 fl oz  Lager  Liquid
+
+    Mash
+      Profile            Single
+      Grain temperature  68.0 °F
+
+    Mash steps
+      Name  Type      Temperature    Time  Add water
+      Rest  Infusion     150.8 °F  60 min   12.68 qt
+
+    Notes
+      Chill & wait.
+
+      Lager for six weeks.
+
+    In the file, but not checked or shown: fermentation schedule, carbonation.
+
+    """
+  with_tool(() => {
+    expect run_command("--units us -", input: input) == CommandResult { stdout }
   })
 }
 
