@@ -2,17 +2,38 @@
 import big { Integer }
 import ./drafts { Draft, DraftRecipe, Field, Row, fields_of }
 
-// A missing field, and the line and the name of its record.
-pub data Gap { line: Int, label: Text, tag: Text }
+// What the brewer asks for, in billionths of a liter and millionths of a percent, and the tags
+// that may be missing.
+pub data Wish { batch: Int? = none, efficiency: Int? = none, allowed: List<Text> = [] }
 
-// The recipe is number `position` in its file, and begins on `line`.
-pub fn gaps(
-  recipe: DraftRecipe,
-  position: Int,
-  line: Int,
-  rows: [Row],
-  wish: Wish = Wish {},
-) -> List<Gap> {
+// Each sheet is as `sheet` gives it. A complaint begins with its line, and doesn't say why a
+// missing field is required.
+pub data Report { sheets: List<List<Text>> = [], complaints: List<Text> = [] }
+
+// What should be said of `drafts.file_of(recipes)`, if the user's table has these rows.
+pub fn report(recipes: [DraftRecipe], in_us_units: Bool, rows: [Row], wish: Wish) -> Report {
+  var said = Report {}, line = 2
+  for at, recipe in recipes {
+    subject = "{line}: {label_of(recipe.header, at + 1)}"
+    var problems = gaps(recipe, at + 1, line, rows, wish)
+    problems += obstacles(recipe.header, wish)
+      .map(why => "{subject}: {why}, so the recipe can't be scaled from it")
+    if problems.is_empty() {
+      said.sheets.push(sheet(recipe, in_us_units, wish))
+    } else {
+      total = problems.size.with_noun("problem", "problems")
+      said.complaints += problems
+      said.complaints.push("{subject} is rejected: {total}")
+    }
+
+    line += 1 + recipe.parts.size
+  }
+
+  said
+}
+
+// A complaint for each missing field. The recipe is number `position`, and begins on `line`.
+fn gaps(recipe: DraftRecipe, position: Int, line: Int, rows: [Row], wish: Wish) -> List<Text> {
   var found = gaps_in(recipe.header, position, line, rows, wish)
   for at, part in recipe.parts {
     earlier = recipe.parts[..at].count(other => other.kind == part.kind)
@@ -22,14 +43,14 @@ pub fn gaps(
   found
 }
 
-fn gaps_in(record: Draft, position: Int, line: Int, rows: [Row], wish: Wish) -> List<Gap> {
+fn gaps_in(record: Draft, position: Int, line: Int, rows: [Row], wish: Wish) -> List<Text> {
   fields_of(record.kind)
     .filter(
       field => (record.needs(field) and not is_excused(record, field.tag, wish))
         or rows.any(row => asks_for(row, record, field.tag))
     )
     .filter(field => not record.has(field.tag))
-    .map(field => Gap { line, label: label_of(record, position), tag: field.tag })
+    .map(field => "{line}: {label_of(record, position)}: {field.tag} is missing")
 }
 
 fn is_excused(record: Draft, tag: Str, wish: Wish) -> Bool {
@@ -43,19 +64,15 @@ fn asks_for(row: Row, record: Draft, tag: Str) -> Bool {
   if row.of_type is some((type_tag, choice)) { record.says(type_tag, choice) } else { true }
 }
 
-pub fn label_of(record: Draft, position: Int) -> Text {
+fn label_of(record: Draft, position: Int) -> Text {
   var label = record.kind.lower_ascii().replace("_", " ")
   if record.kind != "MASH" { label += " {position}" }
   if record.has("NAME") { label += " \"{record.values["NAME"]}\"" }
   label
 }
 
-// What the brewer asks for, in billionths of a liter and millionths of a percent, and the tags
-// that may be missing.
-pub data Wish { batch: Int? = none, efficiency: Int? = none, allowed: List<Text> = [] }
-
 // What's wrong with each number that a recipe would be scaled from, but can't be.
-pub fn obstacles(header: Draft, wish: Wish) -> List<Text> {
+fn obstacles(header: Draft, wish: Wish) -> List<Text> {
   scaled_from(header, wish).filter(tag => header.has(tag)).filter_map(tag => {
     millionths = millionths_in(header, tag)
     match tag {

@@ -10,6 +10,27 @@ fn single_spaced(text: Str) -> List<Text> {
   text.lines().filter(line => not line.is_blank()).map(line => line.words().list().join(" "))
 }
 
+fn allowances(tags: [Text]) -> List<Allowance> {
+  tags.map(tag => Allowance.read(tag) else panic("{tag} can be allowed"))
+}
+
+// Expects just the model's sheets and complaints. `target` is the program's form of `wish`'s
+// scaling.
+fn expect_as_modeled(
+  recipes: [drafts.DraftRecipe],
+  system: System,
+  rows: [drafts.Row] = [],
+  target: Target = Target {},
+  wish: model.Wish = model.Wish {},
+) {
+  expected = model.report(recipes, system == :us, rows, wish)
+  further = user_table.parse(drafts.csv_of(rows))
+  found = on_file(drafts.file_of(recipes), further, system, target, allowances(wish.allowed))
+  told = found.complaints.map(each => "{each.line}: {each.message.cut_text(" (required").0}")
+  expect told.sorted() == expected.complaints.sorted()
+  expect found.sheets.map(text => single_spaced(text)) == expected.sheets
+}
+
 test "every record and field is printed as it's stored, in my units" (seed: u64, system: System) {
   var rng = random.new(seed)
   recipe = drafts.complete_recipe(edit rng)
@@ -27,24 +48,7 @@ test "each recipe is either printed, or has just its missing fields named" (seed
     for edit part in recipe.parts { part.lose_fields(edit rng) }
   }
 
-  var sheets = List<List<Text>>(), complaints = List<Text>(), line = 2
-  for at, recipe in recipes {
-    gaps = model.gaps(recipe, at + 1, line, rows)
-    if gaps.is_empty() {
-      sheets.push(model.sheet(recipe, false))
-    } else {
-      complaints += gaps.map(gap => "{gap.line}: {gap.label}: {gap.tag} is missing")
-      total = gaps.size.with_noun("problem", "problems")
-      complaints.push("{line}: {model.label_of(recipe.header, at + 1)} is rejected: {total}")
-    }
-
-    line += 1 + recipe.parts.size
-  }
-
-  found = on_file(drafts.file_of(recipes), user_table.parse(drafts.csv_of(rows)), :metric)
-  told = found.complaints.map(each => "{each.line}: {each.message.cut_text(" (required").0}")
-  expect told.sorted() == complaints.sorted()
-  expect found.sheets.map(text => single_spaced(text)) == sheets
+  expect_as_modeled(recipes, :metric, rows)
 }
 
 test "how the XML is spelled changes neither a sheet nor a complaint" (seed: u64) {
@@ -210,14 +214,7 @@ test "each recipe is scaled by its own exact factors, unless its numbers rule th
   var rng = random.new(seed)
   (target, wish) = any_target(edit rng)
   recipes = List.filled_by(1 + rng.below(3), _ => drafts.complete_recipe(edit rng))
-  scalable = recipes.filter(recipe => model.obstacles(recipe.header, wish).is_empty())
-  obstacles = recipes.flat_map(recipe => model.obstacles(recipe.header, wish))
-
-  found = on_file(drafts.file_of(recipes), [], system, target)
-  expect found.sheets.map(text => single_spaced(text))
-    == scalable.map(recipe => model.sheet(recipe, system == :us, wish))
-  expect found.complaints.size == obstacles.size + recipes.size - scalable.size
-  expect obstacles.all(why => found.complaints.any(each => each.message.contains(": {why}, ")))
+  expect_as_modeled(recipes, system, [], target, wish)
 }
 
 test "scaling lets no rejected recipe through, and hides none of its problems" (seed: u64) {
@@ -256,10 +253,6 @@ fn any_allowed(edit rng: Rng) -> List<Text> {
   drafts.required_quantities.flat_map(tag => List.filled(rng.below(3), tag))
 }
 
-fn allowances(tags: [Text]) -> List<Allowance> {
-  tags.map(tag => Allowance.read(tag) else panic("{tag} can be allowed"))
-}
-
 test "an allowed gap is printed as a gap, and every other one is named once" (
   seed: u64,
   system: System,
@@ -280,23 +273,7 @@ test "an allowed gap is printed as a gap, and every other one is named once" (
     if rng.below(4) == 0 { part.lose_fields(edit rng) }
   }
 
-  label = model.label_of(recipe.header, 1)
-  var complaints =
-    model.gaps(recipe, 1, 2, rows, wish).map(gap => "{gap.line}: {gap.label}: {gap.tag} is missing")
-  complaints += model.obstacles(recipe.header, wish)
-    .map(why => "2: {label}: {why}, so the recipe can't be scaled from it")
-  var sheets = List<List<Text>>()
-  if complaints.is_empty() {
-    sheets.push(model.sheet(recipe, system == :us, wish))
-  } else {
-    complaints.push("2: {label} is rejected: {complaints.size.with_noun("problem", "problems")}")
-  }
-
-  further = user_table.parse(drafts.csv_of(rows))
-  found = on_file(drafts.file_of([recipe]), further, system, target, allowances(wish.allowed))
-  told = found.complaints.map(each => "{each.line}: {each.message.cut_text(" (required").0}")
-  expect told.sorted() == complaints.sorted()
-  expect found.sheets.map(text => single_spaced(text)) == sheets
+  expect_as_modeled([recipe], system, rows, target, wish)
 }
 
 test "allowing gaps changes nothing for a recipe that has none" (seed: u64, system: System) {
