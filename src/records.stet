@@ -1,5 +1,6 @@
 // Finds the recipes in a BeerXML document, and the records in each. Nothing is checked here.
 import unicode
+import ./omissions { Omission }
 import ./schema
 import ./xml { Element }
 
@@ -29,15 +30,11 @@ pub data Record { kind: Kind, position: Int, line: Int, fields: Map<Text, Value>
 // of item that it seems to be, if its tag says otherwise.
 pub data Stray { tag: Text, line: Int, parent: Text, resembles: Kind? = none }
 
-// The kinds of record that aren't read. They may stand anywhere, and are only noticed.
-const unread_tags: List<Text> = ["EQUIPMENT", "WATER", "MISC"]
-
-// `unread` has those of `unread_tags` that are anywhere in the recipe, and aren't blank.
 pub data Recipe {
   header: Record,
   parts: List<Record> = [],
   strays: List<Stray> = [],
-  unread: List<Text>,
+  omitted: List<Omission>,
 }
 
 // `strays` are those outside any recipe.
@@ -107,8 +104,9 @@ pub fn read_document(root: Element) -> Document {
 fn read_recipe(element: Element, position: Int) -> Recipe {
   claim is_all_of(result, element)
 
-  unread = unread_tags.filter(tag => element.has_text_in(tag))
-  var recipe = Recipe { header: read_record(element, :recipe, position), unread }
+  header = read_record(element, :recipe, position)
+  omitted = omissions.found_in(element, header)
+  var recipe = Recipe { header, omitted }
   var counts = Map<Kind, Int>()
   recipe.collect(element, "RECIPE", edit counts)
   recipe

@@ -79,28 +79,6 @@ const step_columns: [Column] = [
   ("END_TEMP", "End"),
 ]
 
-// The parts of a recipe that this program leaves out, with the tags of their fields and records.
-// The sheet names those that the file has.
-const left_out: [(Str, List<Text>)] = [
-  ("equipment", ["EQUIPMENT"]),
-  ("water profiles", ["WATERS", "WATER"]),
-  ("miscellaneous ingredients", ["MISCS", "MISC"]),
-  (
-    "fermentation schedule",
-    [
-      "FERMENTATION_STAGES", "PRIMARY_AGE", "PRIMARY_TEMP", "SECONDARY_AGE", "SECONDARY_TEMP",
-      "TERTIARY_AGE", "TERTIARY_TEMP", "AGE", "AGE_TEMP",
-    ],
-  ),
-  (
-    "carbonation",
-    [
-      "CARBONATION", "FORCED_CARBONATION", "PRIMING_SUGAR_NAME", "CARBONATION_TEMP",
-      "PRIMING_SUGAR_EQUIV", "KEG_PRIMING_FACTOR",
-    ],
-  ),
-]
-
 pub fn render(accepted: Accepted, system: System) -> Text {
   // Every number on the sheet is scaled as this recipe is to be.
   claim before shown(_, _, used) { used.scaling == accepted.scaling }
@@ -120,7 +98,7 @@ pub fn render(accepted: Accepted, system: System) -> Text {
     section("Mash", unicode.format_table(facts(recipe.parts_of(:mash), mash_summary, view), [])),
     section("Mash steps", listing(recipe, :mash_step, step_columns, view)),
     section("Notes", notes(recipe.header)),
-    omissions(recipe),
+    omissions_line(recipe),
   ]
     .filter(part => not part.is_empty())
     .join("\n")
@@ -292,15 +270,10 @@ fn notes(header: Record) -> Text {
     .join("\n")
 }
 
-fn omissions(recipe: Recipe) -> Text {
-  names = left_out
-    .filter(((_, tags)) => tags.any(tag => recipe.header.fields.has(tag) or recipe.unread.has(tag)))
-    .map(((name, _)) => name)
-  if names.is_empty() {
-    ""
-  } else {
-    "In the file, but not checked or shown: {names.join(", ")}.\n"
-  }
+fn omissions_line(recipe: Recipe) -> Text {
+  if recipe.omitted.is_empty() { return "" }
+  titles = recipe.omitted.map(omission => omission.title)
+  "In the file, but not checked or shown: {titles.join(", ")}.\n"
 }
 
 // Returns nothing if there's no body.

@@ -95,6 +95,11 @@ test "any one field of a part that's left out gets that part named" {
   }
 }
 
+test "a list, a fermentation schedule or carbonation counts only directly in the RECIPE" {
+  tag = each("WATERS", "MISCS", "PRIMARY_AGE", "CARBONATION")
+  expect sheet(samples.record("EXTRAS", "{tag}=1")) == sheet("")
+}
+
 test "a file's text can't control the terminal" {
   evil = "a&#27;[2J&#x202e;b"
   body = listed("HOP", [changed(samples.hop, "NAME", evil)]) + "<NOTES>{evil}</NOTES>"

@@ -31,10 +31,14 @@ pub fn Element.has_text(self) -> Bool {
   @text.chars.any(c => not c.is_space()) or @children.any(child => child.has_text())
 }
 
-// Returns whether an element below this one has this name, in any case, and has text.
-pub fn Element.has_text_in(self, name: Str) -> Bool {
+// Returns whether an element at any depth below this one has this name, in any case, and has text.
+pub fn Element.has_nonblank_descendant(self, name: Str) -> Bool {
   @children.any(child => {
-    if child.name.equals_no_case_ascii(name) { child.has_text() } else { child.has_text_in(name) }
+    if child.name.equals_no_case_ascii(name) {
+      child.has_text()
+    } else {
+      child.has_nonblank_descendant(name)
+    }
   })
 }
 
