@@ -2,7 +2,7 @@
 import ./allowance { Allowance }
 import ./records { Kind, Recipe, Record, Stray }
 import ./requirements { Requirement, satisfies }
-import ./scaling { Scaling }
+import ./scaling { Obstacle, Scaling }
 import ./schema
 import ./target { Target }
 
@@ -43,7 +43,7 @@ pub data Problem { line: Int, subject: Text, fault: Fault }
 pub type Fault =
   | missing(Requirement)
   | invalid(tag: Text, objection: Text)
-  | unscalable(tag: Text)
+  | unscalable(Obstacle)
   | misplaced(parent: Text)
   | misspelled(Kind)
 
@@ -183,7 +183,7 @@ pub proof fn scaling_has_its_numbers(
 }
 
 spec fn is_scalable(header: Record, target: Target) -> Bool {
-  scaling.unscalable_fields(header, target).is_empty()
+  scaling.obstacles(header, target).is_empty()
 }
 
 spec fn is_complete(record: Record, rules: [Requirement]) -> Bool {
@@ -214,9 +214,11 @@ spec fn asks_only_for(problems: [Problem], rules: [Requirement]) -> Bool {
 }
 
 spec fn names_unscalable(problems: [Problem], header: Record, target: Target) -> Bool {
-  every tag in scaling.unscalable_fields(header, target) {
+  every obstacle in scaling.obstacles(header, target) {
     any problem in problems {
-      problem.subject == header.label() and problem.fault is :unscalable(named) and named == tag
+      problem.subject == header.label()
+        and problem.fault is :unscalable(named)
+        and named == obstacle
     }
   }
 }
@@ -249,8 +251,8 @@ fn invalid_fields(record: Record) -> List<Fault> {
 }
 
 fn scaling_problems(header: Record, target: Target) -> List<Problem> {
-  scaling.unscalable_fields(header, target).map(tag => {
-    Problem { line: header.line, subject: header.label(), fault: :unscalable(tag) }
+  scaling.obstacles(header, target).map(obstacle => {
+    Problem { line: header.line, subject: header.label(), fault: :unscalable(obstacle) }
   })
 }
 
@@ -266,10 +268,8 @@ pub fn Problem.message(self) -> Text {
       "{@subject}: {requirement.tag} is missing (required {reason})"
     }
     :invalid(tag, objection) => "{@subject}: {tag} {objection}"
-    :unscalable(tag) => {
-      flaw = if tag == "EFFICIENCY" { "is outside 10 to 100" } else { "is zero" }
-      "{@subject}: {tag} {flaw}, so the recipe can't be scaled from it"
-    }
+    :unscalable(obstacle) =>
+      "{@subject}: {obstacle.reason()}, so the recipe can't be scaled from it"
     :misplaced(parent) => "{@subject} doesn't belong inside <{parent}>"
     :misspelled(kind) => "{@subject} looks like a {kind.noun}, but isn't a <{kind.tag}>"
   }

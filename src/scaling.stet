@@ -2,7 +2,7 @@
 import ./number { Number }
 import ./records { Record }
 import ./schema
-import ./target { Target, is_likely_efficiency }
+import ./target { Target, efficiency_range, is_in_efficiency_range }
 
 // What a recipe was written for, and what the brewer wants instead.
 pub data Change { original: Number, wanted: Number }
@@ -11,46 +11,48 @@ pub data Change { original: Number, wanted: Number }
 // How one recipe is scaled.
 pub data Scaling { batch: Change?, efficiency: Change? }
 
-// Returns the fields of a recipe's header that it would be scaled from, but can't be.
-pub fn unscalable_fields(header: Record, target: Target) -> List<Text> {
-  claim result.has("BATCH_SIZE") == (target.batch is not none and is_zero(header, "BATCH_SIZE"))
-  claim result.has("EFFICIENCY")
-    == (is_adjusted(header, target) and has_unlikely_efficiency(header))
-  claim every tag in result { tag is "BATCH_SIZE" | "EFFICIENCY" }
+// Why a recipe can't be scaled from one of its numbers.
+pub type Obstacle = zero_batch_size | efficiency_out_of_range
 
-  var tags = List<Text>()
-  if target.batch is not none and is_zero(header, "BATCH_SIZE") { tags.push("BATCH_SIZE") }
-  if target.efficiency is not none and is_mashed(header) and has_unlikely_efficiency(header) {
-    tags.push("EFFICIENCY")
+pub fn Obstacle.reason(self) -> Text {
+  match self {
+    :zero_batch_size => "BATCH_SIZE is zero"
+    :efficiency_out_of_range => "EFFICIENCY is outside {efficiency_range}"
+  }
+}
+
+// Returns what keeps the recipe with this header from being scaled to the target.
+pub fn obstacles(header: Record, target: Target) -> List<Obstacle> {
+  claim result.has(:zero_batch_size) == (target.batch is not none and has_zero_batch_size(header))
+  claim result.has(:efficiency_out_of_range)
+    == (is_adjusted(header, target) and has_possible_efficiency_out_of_range(header))
+
+  var found = List<Obstacle>()
+  if target.batch is not none
+      and possible_number(header, "BATCH_SIZE") is some(liters)
+      and liters.numerator.is_zero() {
+    found.push(:zero_batch_size)
   }
 
-  tags
+  if target.efficiency is not none
+      and is_mashed(header)
+      and possible_number(header, "EFFICIENCY") is some(percent)
+      and not is_in_efficiency_range(percent) {
+    found.push(:efficiency_out_of_range)
+  }
+
+  found
 }
 
 fn is_mashed(header: Record) -> Bool {
   header.declares("TYPE", "All Grain") or header.declares("TYPE", "Partial Mash")
 }
 
-fn is_zero(header: Record, tag: Str) -> Bool {
-  // What's missing or unreadable isn't zero.
-  claim result
-    == (header.text(tag) is some(text) and Number.read(text) is some(given) and given.top() == 0)
-
-  number_in(header, tag) is some(stored) and stored.numerator.is_zero()
+// Returns none if the number is missing, unreadable or negative, as each has its own complaint.
+fn possible_number(header: Record, tag: Str) -> Number? {
+  stored = try Number.read(try header.text(tag))
+  if stored.compare(0) < 0 { none } else { stored }
 }
-
-// One that's missing, unreadable or negative already has a complaint of its own.
-fn has_unlikely_efficiency(header: Record) -> Bool {
-  claim result
-    == (header.text("EFFICIENCY") is some(text)
-      and Number.read(text) is some(given)
-      and (0 <= given.top() < 10 * given.bottom() or given.top() > 100 * given.bottom()))
-
-  stored = number_in(header, "EFFICIENCY") else return false
-  stored.compare(0) >= 0 and not is_likely_efficiency(stored)
-}
-
-fn number_in(header: Record, tag: Str) -> Number? { Number.read(try header.text(tag)) }
 
 // The header has to be that of a recipe with no problems.
 pub fn Scaling.new(header: Record, target: Target) -> Scaling {
@@ -63,7 +65,7 @@ pub fn Scaling.new(header: Record, target: Target) -> Scaling {
 }
 
 fn change_of(header: Record, tag: Str, wanted: Number) -> Change {
-  original = number_in(header, tag) else panic("an accepted recipe has a readable {tag}")
+  original = possible_number(header, tag) else panic("an accepted recipe has a readable {tag}")
   Change { original, wanted }
 }
 
@@ -105,6 +107,18 @@ fn follows_efficiency(record: Record, tag: Str) -> Bool {
 pub spec fn is_adjusted(header: Record, target: Target) -> Bool {
   target.efficiency is not none
     and (header.declares("TYPE", "All Grain") or header.declares("TYPE", "Partial Mash"))
+}
+
+// What's missing or unreadable isn't zero.
+spec fn has_zero_batch_size(header: Record) -> Bool {
+  header.text("BATCH_SIZE") is some(text) and Number.read(text) is some(given) and given.top() == 0
+}
+
+// It's below 10 or above 100, but isn't negative, which would be impossible.
+spec fn has_possible_efficiency_out_of_range(header: Record) -> Bool {
+  header.text("EFFICIENCY") is some(text)
+    and Number.read(text) is some(given)
+    and (0 <= given.top() < 10 * given.bottom() or given.top() > 100 * given.bottom())
 }
 
 // There's a change for just the options that apply, from this recipe's number to the brewer's.

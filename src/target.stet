@@ -1,6 +1,15 @@
 // What the brewer wants each recipe scaled to, as it's given on the command line.
-import ./number { Number }
+import ./number { Bound, Number }
 import ./units { Unit }
+
+// These limit the brewer's efficiency, and any that a recipe is adjusted from. The lower one
+// catches a fraction, such as 0.65. The help, which is a comment in main.stet, repeats them.
+const min_efficiency: Bound = 10
+const max_efficiency: Bound = 100
+
+// The same limits, in words for a message.
+pub const efficiency_range: Text =
+  [min_efficiency, max_efficiency].map(limit => limit.text().without_trailing_zeros()).join(" to ")
 
 pub data Target { batch: BatchSize? = none, efficiency: Efficiency? = none }
 
@@ -29,16 +38,14 @@ pub Efficiency is Shown {
 }
 
 pub Efficiency is FromText {
-  misfit = "must be a percentage from 10 to 100, such as 65 or 72.5%"
+  misfit = "must be a percentage from {efficiency_range}, such as 65 or 72.5%"
 
   fn read(written: Str) -> Efficiency? {
     percent = try Number.read(written.trim_suffix("%"))
-    if is_likely_efficiency(percent) { Efficiency { written, percent } } else { none }
+    if is_in_efficiency_range(percent) { Efficiency { written, percent } } else { none }
   }
 }
 
-// This goes for a recipe's efficiency as well as the brewer's. The lower limit catches a fraction,
-// such as 0.65.
-pub fn is_likely_efficiency(percent: Number) -> Bool {
-  percent.compare(10) >= 0 and percent.compare(100) <= 0
+pub fn is_in_efficiency_range(percent: Number) -> Bool {
+  percent.compare(min_efficiency) >= 0 and percent.compare(max_efficiency) <= 0
 }
