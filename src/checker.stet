@@ -1,5 +1,5 @@
 // Decides whether a recipe is accepted, and says what's wrong with one that isn't.
-import ./allowance { Allowance }
+import ./criteria { Criteria, asks_no_more, only_numbers_are_excused }
 import ./records { Kind, Recipe, Record, Stray }
 import ./requirements { Requirement, satisfies }
 import ./scaling { Obstacle, Scaling }
@@ -47,15 +47,9 @@ pub type Fault =
   | misplaced(parent: Text)
   | misspelled(Kind)
 
-// `further` has the user's requirements, which add to the standard ones that `allowed` leaves.
-pub fn judge(
-  take recipe: Recipe,
-  further: [Requirement],
-  target: Target = Target {},
-  allowed: [Allowance] = [],
-) -> Verdict {
+pub fn judge(take recipe: Recipe, criteria: Criteria = Criteria {}) -> Verdict {
   spec given = old recipe
-  spec rules = allowance.in_force(further, target, allowed)
+  spec rules = criteria.in_force()
 
   // What's accepted is the recipe that was given, and it meets every requirement.
   claim if result is :accepted(accepted) {
@@ -66,18 +60,19 @@ pub fn judge(
 
   // The user's table applies in full, whatever is allowed to be missing.
   claim if result is :accepted(_) {
-    is_complete(given.header, further) and every part in given.parts { is_complete(part, further) }
+    is_complete(given.header, criteria.further)
+      and every part in given.parts { is_complete(part, criteria.further) }
   }
 
   // Every ingredient has its amount, unless the brewer can do without that.
-  claim if result is :accepted(_) and not allowed.any(field => field.tag == "AMOUNT") {
+  claim if result is :accepted(_) and not criteria.allowed.any(field => field.tag == "AMOUNT") {
     every part in given.parts {
       if part.kind is :fermentable | :yeast { part.fields.has("AMOUNT") }
     }
   }
 
   // It's scaled from its own size and efficiency, to the brewer's.
-  claim if result is :accepted(accepted) { accepted.scaling.is_for(given.header, target) }
+  claim if result is :accepted(accepted) { accepted.scaling.is_for(given.header, criteria.target) }
 
   // A rejection names each missing field of each record.
   claim if result is :rejected(problems) {
@@ -89,18 +84,20 @@ pub fn judge(
   claim if result is :rejected(problems) { asks_only_for(problems, rules) }
 
   // It also names each number that the recipe can't be scaled from.
-  claim if result is :rejected(problems) { names_unscalable(problems, given.header, target) }
+  claim if result is :rejected(problems) {
+    names_unscalable(problems, given.header, criteria.target)
+  }
 
   // Nothing is rejected without cause, and nothing is accepted in spite of one.
-  claim (result is :accepted(_)) == is_acceptable(given, further, target, allowed)
+  claim (result is :accepted(_)) == is_acceptable(given, criteria)
 
-  all = allowance.remaining(allowed, target) + further
-  var problems = problems_of(recipe.header, all) + scaling_problems(recipe.header, target)
+  all = criteria.rules()
+  var problems = problems_of(recipe.header, all) + scaling_problems(recipe.header, criteria.target)
   for at, part in recipe.parts {
     invariant every done in recipe.parts[..at] { names_gaps(problems, done, all) }
     invariant problems.is_empty()
       == (is_sound(recipe.header, all)
-        and is_scalable(recipe.header, target)
+        and is_scalable(recipe.header, criteria.target)
         and every done in recipe.parts[..at] { is_sound(done, all) })
 
     problems.append(problems_of(part, all))
@@ -108,78 +105,51 @@ pub fn judge(
 
   problems.append(recipe.strays.map(stray_problem))
   if not problems.is_empty() { return :rejected(problems) }
-  prove every part in recipe.parts { can_be_brewed(part) } by {
-    rules_are_enough(part, further, target, allowed)
-  }
+  prove every part in recipe.parts { can_be_brewed(part) } by { rules_are_enough(part, criteria) }
 
-  :accepted(Accepted { scaling: Scaling(recipe.header, target), recipe })
+  :accepted(Accepted { scaling: Scaling(recipe.header, criteria.target), recipe })
 }
 
-proof fn rules_are_enough(
-  record: Record,
-  further: [Requirement],
-  target: Target,
-  allowed: [Allowance],
-) {
-  claim if is_complete(record, allowance.in_force(further, target, allowed)) {
-    can_be_brewed(record)
-  }
+proof fn rules_are_enough(record: Record, criteria: Criteria) {
+  claim if is_complete(record, criteria.in_force()) { can_be_brewed(record) }
 
-  allowance.only_numbers_are_excused(further, target, allowed)
+  only_numbers_are_excused(criteria)
 }
 
-pub spec fn is_acceptable(
-  recipe: Recipe,
-  further: [Requirement],
-  target: Target,
-  allowed: [Allowance],
-) -> Bool {
+pub spec fn is_acceptable(recipe: Recipe, criteria: Criteria) -> Bool {
   opaque
-  rules = allowance.in_force(further, target, allowed)
+  rules = criteria.in_force()
   recipe.strays.is_empty()
     and is_sound(recipe.header, rules)
-    and is_scalable(recipe.header, target)
+    and is_scalable(recipe.header, criteria.target)
     and every part in recipe.parts { is_sound(part, rules) }
 }
 
-pub proof fn scaling_lets_nothing_through(
-  recipe: Recipe,
-  further: [Requirement],
-  target: Target,
-  allowed: [Allowance],
-) {
-  claim if is_acceptable(recipe, further, target, allowed) {
-    is_acceptable(recipe, further, Target {}, allowed)
+pub proof fn scaling_lets_nothing_through(recipe: Recipe, criteria: Criteria) {
+  claim if is_acceptable(recipe, criteria) {
+    is_acceptable(recipe, Criteria { ..criteria, target: Target {} })
   }
 
-  allowance.asks_no_more(further, target, allowed)
+  asks_no_more(criteria)
 }
 
 // A recipe that's accepted without allowances is accepted with any. By `judge`'s claims and
 // `scaling.only_one_is_right`, the same recipe is then printed with the same scaling.
-pub proof fn allowances_reject_nothing(
-  recipe: Recipe,
-  further: [Requirement],
-  target: Target,
-  allowed: [Allowance],
-) {
-  claim if is_acceptable(recipe, further, target, []) {
-    is_acceptable(recipe, further, target, allowed)
+pub proof fn allowances_reject_nothing(recipe: Recipe, criteria: Criteria) {
+  claim if is_acceptable(recipe, Criteria { ..criteria, allowed: [] }) {
+    is_acceptable(recipe, criteria)
   }
 
-  allowance.asks_no_more(further, target, allowed)
+  asks_no_more(criteria)
 }
 
 // Whatever is allowed to be missing, no recipe is scaled from a gap.
-pub proof fn scaling_has_its_numbers(
-  recipe: Recipe,
-  further: [Requirement],
-  target: Target,
-  allowed: [Allowance],
-) {
-  require recipe.header.kind == :recipe and is_acceptable(recipe, further, target, allowed)
-  claim if target.batch is not none { recipe.header.fields.has("BATCH_SIZE") }
-  claim if scaling.is_adjusted(recipe.header, target) { recipe.header.fields.has("EFFICIENCY") }
+pub proof fn scaling_has_its_numbers(recipe: Recipe, criteria: Criteria) {
+  require recipe.header.kind == :recipe and is_acceptable(recipe, criteria)
+  claim if criteria.target.batch is not none { recipe.header.fields.has("BATCH_SIZE") }
+  claim if scaling.is_adjusted(recipe.header, criteria.target) {
+    recipe.header.fields.has("EFFICIENCY")
+  }
 }
 
 spec fn is_scalable(header: Record, target: Target) -> Bool {

@@ -2,7 +2,7 @@ import ./samples { changed, listed, mash_with }
 import ./target { BatchSize, Efficiency }
 
 fn messages(body: Str, header: Str = samples.header, target: Target = Target {}) -> List<Text> {
-  match judge(samples.recipe(body, header), [], target) {
+  match judge(samples.recipe(body, header), Criteria { target }) {
     :accepted(_) => []
     :rejected(problems) => problems.map(problem => problem.message())
   }

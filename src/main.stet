@@ -3,6 +3,7 @@ import cli
 import io
 import system
 import ./allowance { Allowance }
+import ./criteria { Criteria }
 import ./report
 import ./requirements { Requirement }
 import ./target { BatchSize, Efficiency, Target }
@@ -46,12 +47,12 @@ fn main() -> u8 {
   // Apart from --help, it exits with 0 only after a check, with the units, the target and the
   // allowances asked for.
   claim result != 0 or cli.read<Options> failed _ or report.on_file returned _
-  claim before report.on_file(_, _, shown_in, wanted, allowed) {
+  claim before report.on_file(_, shown_in, criteria) {
     any cli.read<Options>(_, _, _, _, _) returned asked {
       shown_in == asked.units
-        and wanted.batch == asked.batch
-        and wanted.efficiency == asked.efficiency
-        and allowed == asked.allowed
+        and criteria.target.batch == asked.batch
+        and criteria.target.efficiency == asked.efficiency
+        and criteria.allowed == asked.allowed
     }
   }
 
@@ -70,7 +71,8 @@ fn main() -> u8 {
   }
 
   target = Target { batch: options.batch, efficiency: options.efficiency }
-  found = report.on_file(contents, further, options.units, target, options.allowed)
+  criteria = Criteria { further, target, allowed: options.allowed }
+  found = report.on_file(contents, options.units, criteria)
   for complaint in found.complaints {
     complain(options.file.text(), complaint.line, complaint.message)
   }

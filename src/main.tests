@@ -102,7 +102,7 @@ test "damaged input doesn't hang the program" (position: u16, new_byte: u8?, uni
   if new_byte is some(byte) { input[index] = byte } else { input.truncate(index) }
   found = tasks.isolated(
     limits: tasks.Limits { cpu: :total(1s), memory: 1 << 28 },
-    () => report.on_file(input, [], units),
+    () => report.on_file(input, units),
   )
   expect found.sheets.is_empty() != found.complaints.is_empty()
 }

@@ -1,11 +1,9 @@
 // Works out all that the command has to say about a file.
-import ./allowance { Allowance }
 import ./checker { Problem, is_acceptable }
+import ./criteria { Criteria }
 import ./encoding
 import ./records { Document }
-import ./requirements { Requirement }
 import ./sheet
-import ./target { Target }
 import ./units { System }
 import ./xml
 
@@ -14,23 +12,13 @@ pub data Complaint { line: Int, message: Text }
 // There's a sheet for each recipe that's accepted. Any complaint means that the check has failed.
 pub data Report { sheets: List<Text> = [], complaints: List<Complaint> = [] }
 
-pub fn on_file(
-  contents: [u8],
-  further: [Requirement],
-  system: System,
-  target: Target = Target {},
-  allowed: [Allowance] = [],
-) -> Report {
-  // Each recipe is judged by the user's table, target and allowances, and shown in the user's
-  // units.
-  claim before checker.judge(_, rules, wanted, fields) {
-    rules == further and wanted == target and fields == allowed
-  }
-
+pub fn on_file(contents: [u8], system: System, criteria: Criteria = Criteria {}) -> Report {
+  // Each recipe is judged by the user's criteria, and shown in the user's units.
+  claim before checker.judge(_, judged_by) { judged_by == criteria }
   claim before units.Measure.show(_, _, shown_in) { shown_in == system }
 
   // If any recipe is found, the report is on all that was found. Otherwise the file is refused.
-  claim before on_document(document, _, _, _, _) {
+  claim before on_document(document, _, _) {
     any records.read_document returned found { identical(document, found) }
   }
 
@@ -49,18 +37,11 @@ pub fn on_file(
     return refusal(root.line, "<{root.name}> holds no BeerXML recipe")
   }
 
-  on_document(document, further, system, target, allowed)
+  on_document(document, system, criteria)
 }
 
-fn on_document(
-  document: Document,
-  further: [Requirement],
-  system: System,
-  target: Target,
-  allowed: [Allowance],
-) -> Report {
-  claim result.sheets.size
-    == document.recipes.count(recipe => is_acceptable(recipe, further, target, allowed))
+fn on_document(document: Document, system: System, criteria: Criteria) -> Report {
+  claim result.sheets.size == document.recipes.count(recipe => is_acceptable(recipe, criteria))
 
   // The check passes just when nothing is outside a recipe, and every recipe has its sheet.
   claim result.complaints.is_empty()
@@ -72,7 +53,7 @@ fn on_document(
     invariant report.complaints.is_empty()
       == (document.strays.is_empty() and report.sheets.size == at)
 
-    match checker.judge(recipe, further, target, allowed) {
+    match checker.judge(recipe, criteria) {
       :accepted(accepted) => report.sheets.push(sheet.render(accepted, system))
       :rejected(problems) => {
         report.add_problems(problems)

@@ -1,9 +1,10 @@
 // These tests go from a file's bytes to all that's said of it, and compare that with a model.
 import random { Rng }
+import ./allowance { Allowance }
 import ./drafts
 import ./model
 import ./samples { fields, recipe_xml }
-import ./target { BatchSize, Efficiency }
+import ./target { BatchSize, Efficiency, Target }
 import ./user_table
 
 fn single_spaced(text: Str) -> List<Text> {
@@ -25,7 +26,8 @@ fn expect_as_modeled(
 ) {
   expected = model.report(recipes, system == :us, rows, wish)
   further = user_table.parse(drafts.csv_of(rows))
-  found = on_file(drafts.file_of(recipes), further, system, target, allowances(wish.allowed))
+  criteria = Criteria { further, target, allowed: allowances(wish.allowed) }
+  found = on_file(drafts.file_of(recipes), system, criteria)
   told = found.complaints.map(each => "{each.line}: {each.message.cut_text(" (required").0}")
   expect told.sorted() == expected.complaints.sorted()
   expect found.sheets.map(text => single_spaced(text)) == expected.sheets
@@ -34,7 +36,7 @@ fn expect_as_modeled(
 test "every record and field is printed as it's stored, in my units" (seed: u64, system: System) {
   var rng = random.new(seed)
   recipe = drafts.complete_recipe(edit rng)
-  found = on_file(drafts.file_of([recipe]), [], system)
+  found = on_file(drafts.file_of([recipe]), system)
   expect found.complaints == []
   expect found.sheets.map(text => single_spaced(text)) == [model.sheet(recipe, system == :us)]
 }
@@ -73,7 +75,7 @@ test "how the XML is spelled changes neither a sheet nor a complaint" (seed: u64
     if rng.below(2) == 0 { text = text.replace(from, to) }
   }
 
-  expect on_file(text, [], :metric) == on_file(plain, [], :metric)
+  expect on_file(text, :metric) == on_file(plain, :metric)
 }
 
 fn bad_values(holds: drafts.Holds) -> List<Text> {
@@ -93,7 +95,7 @@ test "a bad value in any field rejects its recipe, and is named" (seed: u64) {
     var spoiled = copy recipe
     edit record = if at < recipe.parts.size { spoiled.parts[at] } else { spoiled.header }
     record.values[field.tag] = rng.choice(bad_values(field.holds)) else panic("there's a bad value")
-    found = on_file(drafts.file_of([spoiled]), [], :metric)
+    found = on_file(drafts.file_of([spoiled]), :metric)
     expect found.sheets == [] and found.complaints.size == 2
     expect found.complaints[0].message.contains(": {field.tag} ")
   }
@@ -102,13 +104,13 @@ test "a bad value in any field rejects its recipe, and is named" (seed: u64) {
 test "a detail that's left out changes nothing, whatever it holds" (seed: u64) {
   var rng = random.new(seed)
   var recipe = drafts.complete_recipe(edit rng)
-  plain = on_file(drafts.file_of([recipe]), [], :metric)
+  plain = on_file(drafts.file_of([recipe]), :metric)
   for edit part in recipe.parts {
     tag = ["NOTES", "SUBSTITUTES", "SUPPLIER", "BEST_FOR", "DISPLAY_AMOUNT"][rng.below(5)]
     part.values[tag] = ["n/a", "a<br/>b", "a</{tag}><{tag}>b"][rng.below(3)]
   }
 
-  expect on_file(drafts.file_of([recipe]), [], :metric) == plain
+  expect on_file(drafts.file_of([recipe]), :metric) == plain
 }
 
 test "no item is dropped because its tag is wrong, even if it lacks a field" (seed: u64) {
@@ -131,7 +133,7 @@ test "no item is dropped because its tag is wrong, even if it lacks a field" (se
     "<MASH>{fields("NAME=Single,VERSION=1,GRAIN_TEMP=20")}<STEPS>{text}</STEPS></MASH>",
   ]
   for body in places {
-    found = on_file(recipe_xml(body), [], :metric)
+    found = on_file(recipe_xml(body), :metric)
     expect found.sheets == [] and found.complaints.size == 2
     expect found.complaints[0].message.starts_with("<{item.kind.upper_ascii()}> ")
   }
@@ -145,12 +147,12 @@ test "other records, and a program's own additions, aren't taken for items" {
     ("FERMENTATION_STEP", "NAME=Primary,VERSION=1,TYPE=Primary,STEP_TEMP=18,STEP_TIME=14"),
     ("AWARD", "NAME=Gold,TYPE=Ale"),
   )
-  expect on_file(recipe_xml(samples.listed(tag, [list])), [], :metric).complaints == []
+  expect on_file(recipe_xml(samples.listed(tag, [list])), :metric).complaints == []
 }
 
 // How many bytes are printed about a file.
 fn printed_size(file: Str) -> Int {
-  found = on_file(file, [], :metric)
+  found = on_file(file, :metric)
   found.sheets.sum(text => text.size) + found.complaints.sum(each => each.message.size)
 }
 
@@ -225,8 +227,8 @@ test "scaling lets no rejected recipe through, and hides none of its problems" (
   recipe.header.lose_fields(edit rng)
   for edit part in recipe.parts { part.lose_fields(edit rng) }
 
-  plain = on_file(drafts.file_of([recipe]), further, :metric)
-  scaled = on_file(drafts.file_of([recipe]), further, :metric, target)
+  plain = on_file(drafts.file_of([recipe]), :metric, Criteria { further })
+  scaled = on_file(drafts.file_of([recipe]), :metric, Criteria { further, target })
   expect scaled.sheets.size <= plain.sheets.size
   problems = plain.complaints.filter(each => not each.message.contains(" is rejected: "))
   expect problems.all(each => scaled.complaints.has(each))
@@ -241,8 +243,8 @@ test "scaling to a recipe's own size and efficiency only adds lines" (seed: u64,
   recipe.header.values["EFFICIENCY"] = percent
   target = Target { batch: BatchSize.read("{liters}L"), efficiency: Efficiency.read(percent) }
 
-  plain = single_spaced(on_file(drafts.file_of([recipe]), [], system).sheets[0])
-  scaled = single_spaced(on_file(drafts.file_of([recipe]), [], system, target).sheets[0])
+  plain = single_spaced(on_file(drafts.file_of([recipe]), system).sheets[0])
+  scaled = single_spaced(on_file(drafts.file_of([recipe]), system, Criteria { target }).sheets[0])
   added = ["Scaled from ", "Scale factor 1.000", "Adjusted from "]
   expect scaled.filter(line => not added.any(start => line.starts_with(start))) == plain
   expect scaled.size - plain.size == if recipe.header.is_mashed() { 3 } else { 2 }
@@ -287,8 +289,8 @@ test "allowing gaps changes nothing for a recipe that has none" (seed: u64, syst
   }
 
   file = drafts.file_of([recipe])
-  expect on_file(file, [], system, target, allowances(any_allowed(edit rng)))
-    == on_file(file, [], system, target)
+  expect on_file(file, system, Criteria { target, allowed: allowances(any_allowed(edit rng)) })
+    == on_file(file, system, Criteria { target })
 }
 
 // Puts the XML in any of the recipe's records, inside up to three other elements.
@@ -311,7 +313,7 @@ test "a sheet names just the kinds of record that are hidden in it, and is other
   var rng = random.new(seed)
   var recipe = drafts.complete_recipe(edit rng), names = List<Text>()
   other = drafts.complete_recipe(edit rng)
-  var expected = on_file(drafts.file_of([recipe, other]), [], :metric)
+  var expected = on_file(drafts.file_of([recipe, other]), :metric)
   for (kind, name) in [
     ("EQUIPMENT", "equipment"),
     ("WATER", "water profiles"),
@@ -330,7 +332,7 @@ test "a sheet names just the kinds of record that are hidden in it, and is other
     expected.sheets[0] += "\nIn the file, but not checked or shown: {names.join(", ")}.\n"
   }
 
-  expect on_file(drafts.file_of([recipe, other]), [], :metric) == expected
+  expect on_file(drafts.file_of([recipe, other]), :metric) == expected
 }
 
 test "two items that differ in a choice, such as when to add them, never look alike" (seed: u64) {
@@ -346,7 +348,7 @@ test "two items that differ in a choice, such as when to add them, never look al
     for choice in choices.split(',') {
       item.values[field.tag] = choice
       file = drafts.file_of([drafts.DraftRecipe { header, parts: [mash, item] }])
-      sheets.extend(on_file(file, [], :metric).sheets)
+      sheets.extend(on_file(file, :metric).sheets)
     }
 
     expect sheets.size == choices.split(',').count()

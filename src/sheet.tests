@@ -3,7 +3,7 @@ import ./samples { changed, fields, listed, mash_with }
 
 fn sheet(body: Str, system: System = :metric, header: Str = samples.header) -> Text {
   :accepted(accepted) =
-    checker.judge(samples.recipe(body, header), []) else panic("the test's recipe is complete")
+    checker.judge(samples.recipe(body, header)) else panic("the test's recipe is complete")
   render(accepted, system)
 }
 

@@ -1,4 +1,5 @@
 import ./checker
+import ./criteria { Criteria }
 import ./samples { changed, listed, mash_with }
 
 fn complaint(text: Str) -> Text {
@@ -7,7 +8,8 @@ fn complaint(text: Str) -> Text {
 }
 
 fn missing_tags(rows: Str, body: Str) -> List<Text> {
-  verdict = checker.judge(samples.recipe(body), parse("record,type,field\n{rows}"))
+  further = parse("record,type,field\n{rows}")
+  verdict = checker.judge(samples.recipe(body), Criteria { further })
   :rejected(problems) = verdict else return []
   problems.map(problem => if problem.fault is :missing(rule) {
     rule.tag
